@@ -1,0 +1,78 @@
+// How buyers judge vinegar. Nothing here is told which cask it came from.
+import ./vinegar { Harvest, Vinegar }
+import ./woods { Wood }
+
+pub type Stars = Int where 1 <= it <= 5
+
+// Points, years and stars are all averaged to tenths, and rounded down.
+pub type Tenths = Int
+
+pub const most_age_points = 600
+pub const most_grape_points = 200
+pub const most_wood_points = 200
+pub const most_points_per_wood = 40
+
+// `from` is the least score that earns the seal, and `price` is a bottle's in an ordinary year.
+pub table Seal | title: Str    | from: Tenths | price: Int {
+  plain        | "Pickling"    | 0            | 2
+  kitchen      | "Kitchen"     | 300          | 6
+  red          | "Red seal"    | 500          | 18
+  silver       | "Silver seal" | 650          | 36
+  gold         | "Gold seal"   | 780          | 70
+  heirloom     | "Heirloom"    | 900          | 140
+}
+
+pub fn seal_for(score: Tenths) -> Seal {
+  claim result is :plain or score >= result.from
+  claim every seal: Seal {
+    if score >= seal.from { result.price >= seal.price }
+  }
+
+  Seal.all.last_where(seal => score >= seal.from) else :plain
+}
+
+pub data Tasting {
+  age: Tenths = 0,
+  stars: Tenths = 0,
+  age_points: Tenths = 0,
+  grape_points: Tenths = 0,
+  wood_points: Tenths = 0,
+}
+
+pub fn Tasting.score(self) -> Tenths { @age_points + @grape_points + @wood_points }
+
+pub fn Tasting.seal(self) -> Seal { seal_for(@score()) }
+
+// `stars` rates the grapes of every harvest so far, the last of which is now a year old.
+pub fn taste(sample: Vinegar, stars: [Stars]) -> Tasting {
+  volume = sample.volume()
+  if volume == 0 { return Tasting {} }
+
+  var ml_years = 0, ml_stars = 0
+  for harvest, ml in sample.harvests {
+    ml_years += ml * (stars.size - harvest)
+    ml_stars += ml * stars[harvest]
+  }
+
+  age = ml_years * 10 / volume
+  Tasting {
+    age,
+    stars: ml_stars * 10 / volume,
+    age_points: age_points(age),
+    grape_points: ml_stars * most_grape_points / (5 * volume),
+    wood_points: min(Wood.all.sum(wood => points_from(sample, wood)), most_wood_points),
+  }
+}
+
+// Each of the first twenty years is worth two points, and each of the next twenty is worth one.
+fn age_points(age: Tenths) -> Tenths { min(age + min(age, 200), most_age_points) }
+
+pub fn years_in(sample: Vinegar, wood: Wood) -> Tenths {
+  volume = sample.volume()
+  if volume == 0 { 0 } else { sample.ml_years_in(wood) * 10 / volume }
+}
+
+// One wood can only add so much, so the best vinegar has passed through many.
+pub fn points_from(sample: Vinegar, wood: Wood) -> Tenths {
+  min(years_in(sample, wood) * wood.strength / 10, most_points_per_wood)
+}
