@@ -1,0 +1,85 @@
+// One year in the cellar: bottle, top up from the foot of the stairs to the top, add must, and
+// wait.
+import json { Json }
+import ./calendar
+import ./cask { Cask }
+import ./cellar { Cellar, Chore }
+import ./grading { Stars, Tasting }
+import ./grapes { Vineyard, Weather }
+import ./vinegar { Ml, Vinegar }
+
+pub const bottle_ml = 100
+
+// No cask holds more bottles than this.
+pub type Bottles = Int where 0 <= it <= 1000
+
+// Bottles from a younger cask, on top of those from the oldest.
+pub data Tap { at: Size, bottles: Bottles }
+pub data Plan { bottles: Bottles, grapes: Vineyard?, tap: Tap? = none }
+pub Plan is Json
+
+// What is repeated when a plan is kept for several years, since a younger cask is tapped only once.
+pub fn Plan.routine(self) -> Plan { Plan { ..self, tap: none } }
+
+pub fn bottles_in(cask: Cask) -> Bottles { cask.spare() / bottle_ml }
+
+// The cellar, and the rating of each harvest so far, which is all that a year's work changes.
+pub data Stock { cellar: Cellar, stars: List<Stars> }
+
+// Each of `batches` was drawn from one cask in one go, so its bottles are all alike.
+pub data Yield { batches: List<Vinegar> = [], must: Ml = 0, evaporated: Ml = 0 }
+
+pub fn Stock.taste(self, at: Size) -> Tasting { grading.taste(@cellar.casks[at].contents, @stars) }
+
+pub fn Stock.taste_oldest(self) -> Tasting { @taste(@cellar.foot()) }
+
+// A plan that asks for more than a cask can spare gets the whole bottles that it can.
+pub fn Stock.chores(self, plan: Plan) -> List<Chore> {
+  foot = @cellar.foot()
+  var taps: List<Tap> = [Tap { at: foot, bottles: plan.bottles }]
+  if plan.tap is some(tap) and tap.at < foot { taps.push(tap) }
+
+  var chores = List<Chore>()
+  for tap in taps {
+    bottles = min(tap.bottles, bottles_in(@cellar.casks[tap.at]))
+    if bottles > 0 { chores.push(:bottle(tap.at, bottles * bottle_ml)) }
+  }
+
+  for at in reverse 1..=foot { chores.push(:top_up(at)) }
+  if plan.grapes is not none { chores.push(:fill(@stars.size)) }
+  chores.push(:rest)
+  chores
+}
+
+pub fn Stock.work_year(edit self, plan: Plan, weather: Weather) -> Yield {
+  var made = Yield {}
+  for chore in @chores(plan) {
+    moved = @cellar.work(chore)
+    match chore {
+      :bottle(_, _) => made.batches.push(moved)
+      :top_up(_) => {}
+      :fill(_) => made.must = moved.volume()
+      :rest => made.evaporated = moved.volume()
+    }
+  }
+
+  // A harvest that wasn't bought has no milliliters, so its rating never counts.
+  @stars.push(plan.grapes?.stars_after(weather) else 1)
+  made
+}
+
+pub const founders_plan = Plan { bottles: 45, grapes: :hillside }
+
+// The founder filled four casks and left them alone for fifteen years, before he sold a bottle.
+pub fn inherited_stock() -> Stock {
+  var stock = Stock { cellar: Cellar(:oak, 60), stars: [] }
+  stock.cellar.install(:chestnut, 40)
+  stock.cellar.install(:chestnut, 25)
+  stock.cellar.install(:mulberry, 15)
+  for year in calendar.founding_year..calendar.first_year {
+    bottles = if year < calendar.founding_year + 15 { 0 } else { founders_plan.bottles }
+    _ = stock.work_year(Plan { ..founders_plan, bottles }, grapes.weather_in(year, 0))
+  }
+
+  stock
+}
