@@ -1,0 +1,136 @@
+// The whole game: a cellar, a purse, and the family that hands them on.
+import json { Json }
+import ./books { Entry, Lire }
+import ./calendar { Year }
+import ./cask { Liters, ml_per_liter }
+import ./cellar { Cellar }
+import ./family { Keeper }
+import ./grading
+import ./grapes { Weather }
+import ./season { Plan, Stock }
+import ./woods { Wood }
+
+pub const most_casks = 8
+
+const first_purse = 600
+
+// Between two keepers, the house is `handing_over` until the heir takes the keys.
+pub type Stage = working | handing_over | finished | ruined
+
+pub type Years = Int where 1 <= it <= 5
+
+pub type Move = work(Plan, Years) | buy_cask(Wood, Liters) | take_keys
+pub Move is Json
+
+pub type House {
+  pub readonly seed: Int,
+  pub readonly stock: Stock,
+  pub readonly purse: Lire = first_purse,
+  pub readonly keeper: Keeper = :elvira,
+  pub readonly stage: Stage = :working,
+  // The routine that was followed last year.
+  pub readonly habit: Plan = season.founders_plan,
+  pub readonly entries: List<Entry> = [],
+}
+
+pub fn House.new(seed: Int) -> House { House { seed, stock: season.inherited_stock() } }
+
+pub fn House.year(self) -> Year { calendar.year_of(@stock.stars.size) }
+
+pub fn House.weather(self) -> Weather { grapes.weather_in(@year(), @seed) }
+
+// Returns false if the move isn't allowed now.
+pub fn House.play(edit self, move: Move) -> Bool {
+  claim result or identical(self, old self)
+
+  // The heir inherits the very cellar that was left, and the purse or the debt.
+  claim if move is :take_keys { identical(@stock, old @stock) and @purse == old @purse }
+
+  // Nothing but a year's work can put the house in debt.
+  claim move is :work(_, _) or @purse >= min(old @purse, 0)
+
+  if not @allows(move) { return false }
+  match move {
+    :work(plan, years) => @work(plan, years)
+    :buy_cask(wood, liters) => @buy_cask(wood, liters)
+    :take_keys => @take_keys()
+  }
+
+  true
+}
+
+pub fn House.allows(self, move: Move) -> Bool {
+  match move {
+    :work(_, _) => @stage is :working
+    :buy_cask(wood, liters) => @can_spend(cask_price(wood, liters)) and @has_free_step()
+    :take_keys => @stage is :handing_over
+  }
+}
+
+fn House.can_spend(self, cost: Lire) -> Bool { @stage is :working and cost <= @purse }
+
+pub fn House.has_free_step(self) -> Bool { @stock.cellar.casks.size < most_casks }
+
+pub fn cask_price(wood: Wood, liters: Liters) -> Lire { wood.price * (liters + 20) / 2 }
+
+fn House.buy_cask(edit self, wood: Wood, liters: Liters) {
+  @purse -= cask_price(wood, liters)
+  set_up_cask(edit @stock.cellar, wood, liters)
+}
+
+// A new cask is filled from the one above it. At the top of the stairs, it waits for the must.
+pub fn set_up_cask(edit cellar: Cellar, wood: Wood, liters: Liters) {
+  at = cellar.place_for(liters)
+  cellar.install(wood, liters)
+  if at > 0 { _ = cellar.work(:top_up(at)) }
+}
+
+pub data Outcome { stock: Stock, entry: Entry, purse: Lire }
+
+// What a year would bring. The page shows this beforehand, and `work_year` then makes it so.
+pub fn House.outcome_of(self, plan: Plan) -> Outcome {
+  // Every batch is graded by what is in it, whichever cask the plan drew it from.
+  claim every sale in result.entry.sales {
+    sale.tasting == grading.taste(sale.contents, @stock.stars)
+  }
+
+  var stock = @stock
+  made = stock.work_year(plan, @weather())
+  entry = Entry {
+    year: @year(),
+    sales: made.batches.map(batch => books.sell(batch, @stock.stars)),
+    must: made.must,
+    evaporated: made.evaporated,
+    grapes: (made.must * (plan.grapes?.price_after(@weather()) else 0)).ceil_div(ml_per_liter),
+    household: @keeper.household,
+    interest: books.interest_on(@purse),
+    oldest: @stock.taste_oldest(),
+  }
+
+  Outcome { stock, entry, purse: @purse + entry.balance() }
+}
+
+pub fn House.is_ruined_by(self, purse: Lire) -> Bool { purse < -@keeper.credit() }
+
+fn House.work(edit self, plan: Plan, years: Years) {
+  @work_year(plan)
+  for _ in 1..years {
+    if @stage is :working { @work_year(plan.routine()) }
+  }
+}
+
+fn House.work_year(edit self, plan: Plan) {
+  Outcome { stock, entry, purse } = @outcome_of(plan)
+  (@stock, @purse, @habit) = (stock, purse, plan.routine())
+  @entries.push(entry)
+  if @is_ruined_by(purse) {
+    @stage = :ruined
+  } else if @year() > @keeper.last_year() {
+    @stage = if @keeper.heir() is none { :finished } else { :handing_over }
+  }
+}
+
+fn House.take_keys(edit self) {
+  @keeper = @keeper.heir() else panic("the last keeper doesn't hand over")
+  @stage = :working
+}

@@ -1,0 +1,48 @@
+const usual = season.founders_plan
+
+test "a year's books add up" {
+  var house = House(4)
+  expect house.weather() == :fair
+  expect house.play(:work(usual, 1))
+
+  // 45 bottles at 18 lire, less 11.25 liters of must at 22 lire, and the household.
+  expect house.purse == 600 + 810 - 248 - 350
+  expect house.year() == 1902
+}
+
+test "a younger cask sells for what it holds, and is tapped only in the first of several years" {
+  var house = House(4)
+  expect house.play(:work(Plan { ..usual, tap: season.Tap { at: 1, bottles: 10 } }, 2))
+  expect house.entries.map(entry => entry.sales.map(sale => sale.takings())) == [[810, 60], [810]]
+}
+
+test "a new cask is paid for, and filled from the one above" {
+  var house = House(4)
+  expect house.play(:buy_cask(:cherry, 10))
+  expect house.purse == 600 - 270
+  expect house.stock.cellar.casks[3..].map(cask => cask.volume()) == [3950, 10_000]
+  expect not house.play(:buy_cask(:acacia, 10))
+}
+
+test "the stairs hold eight casks" {
+  var house = House { ..House(4), purse: 9999 }
+  for _ in 0..4 { expect house.play(:buy_cask(:chestnut, 10)) }
+  expect not house.play(:buy_cask(:chestnut, 10))
+}
+
+test "work stops after twenty years, until the heir takes the keys" {
+  var house = House(4)
+  expect not house.play(:take_keys)
+  for _ in 0..7 { expect house.play(:work(usual, 3)) }
+  expect (house.year(), house.stage) == (1921, Stage.handing_over)
+  expect not house.play(:work(usual, 1)) and not house.play(:buy_cask(:chestnut, 10))
+  expect house.play(:take_keys)
+  expect (house.keeper, house.stage) == (Keeper.tullio, Stage.working)
+}
+
+test "a house that sells nothing runs up interest, and is sold by the bank" {
+  var house = House(4), purses = List<Int>()
+  while house.play(:work(Plan { bottles: 0, grapes: none }, 1)) { purses.push(house.purse) }
+  expect purses == [250, -100, -458, -844, -1261, -1711, -2197]
+  expect house.stage == :ruined
+}
