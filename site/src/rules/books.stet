@@ -1,6 +1,7 @@
 // One year's page in the family's account book.
 import ./calendar { Year }
 import ./grading { Stars, Tasting }
+import ./hopes { Order }
 import ./season { bottle_ml }
 import ./vinegar { Ml, Vinegar }
 
@@ -24,6 +25,7 @@ pub fn Sale.takings(self) -> Lire { @bottles() * @price() }
 pub data Entry {
   year: Year,
   sales: List<Sale>,
+  filled: List<Order>,
   must: Ml,
   evaporated: Ml,
   grapes: Lire,
@@ -34,7 +36,8 @@ pub data Entry {
 }
 
 pub fn Entry.balance(self) -> Lire {
-  @sales.sum(sale => sale.takings()) - @grapes - @household - @interest
+  income = @sales.sum(sale => sale.takings()) + @filled.sum(order => order.bonus)
+  income - @grapes - @household - @interest
 }
 
 pub fn interest_on(purse: Lire) -> Lire { max(-purse, 0) * interest_percent / 100 }

@@ -17,6 +17,8 @@ pub fn Keeper.first_year(self) -> Year { calendar.first_year + Int(self) * years
 
 pub fn Keeper.last_year(self) -> Year { @first_year() + years_per_keeper - 1 }
 
+pub fn Keeper.keeps(self, year: Year) -> Bool { @first_year() <= year <= @last_year() }
+
 pub fn Keeper.heir(self) -> Keeper? { Keeper.all.get(Int(self) + 1) }
 
 // The last keeper has an heir too, whose turn comes after the game has ended.

@@ -7,6 +7,7 @@ import ./cellar { Cellar }
 import ./family { Keeper }
 import ./grading
 import ./grapes { Weather }
+import ./hopes { Order, Wish }
 import ./season { Plan, Stock }
 import ./woods { Wood }
 
@@ -19,7 +20,7 @@ pub type Stage = working | handing_over | finished | ruined
 
 pub type Years = Int where 1 <= it <= 5
 
-pub type Move = work(Plan, Years) | buy_cask(Wood, Liters) | take_keys
+pub type Move = work(Plan, Years) | buy_cask(Wood, Liters) | grant(Wish) | take_keys
 pub Move is Json
 
 pub type House {
@@ -31,6 +32,7 @@ pub type House {
   // The routine that was followed last year.
   pub readonly habit: Plan = season.founders_plan,
   pub readonly entries: List<Entry> = [],
+  pub readonly granted: List<Wish> = [],
 }
 
 pub fn House.new(seed: Int) -> House { House { seed, stock: season.inherited_stock() } }
@@ -53,6 +55,7 @@ pub fn House.play(edit self, move: Move) -> Bool {
   match move {
     :work(plan, years) => @work(plan, years)
     :buy_cask(wood, liters) => @buy_cask(wood, liters)
+    :grant(wish) => @grant(wish)
     :take_keys => @take_keys()
   }
 
@@ -63,6 +66,7 @@ pub fn House.allows(self, move: Move) -> Bool {
   match move {
     :work(_, _) => @stage is :working
     :buy_cask(wood, liters) => @can_spend(cask_price(wood, liters)) and @has_free_step()
+    :grant(wish) => @can_spend(wish.cost) and @open_wishes().has(wish)
     :take_keys => @stage is :handing_over
   }
 }
@@ -70,6 +74,23 @@ pub fn House.allows(self, move: Move) -> Bool {
 fn House.can_spend(self, cost: Lire) -> Bool { @stage is :working and cost <= @purse }
 
 pub fn House.has_free_step(self) -> Bool { @stock.cellar.casks.size < most_casks }
+
+pub fn House.has_filled(self, order: Order) -> Bool {
+  @entries.any(entry => entry.filled.has(order))
+}
+
+pub fn House.open_orders(self) -> List<Order> {
+  Order.all.filter(order => hopes.is_open(order.year, @year()) and not @has_filled(order))
+}
+
+pub fn House.open_wishes(self) -> List<Wish> {
+  Wish.all.filter(wish => hopes.is_open(wish.year, @year()) and not @granted.has(wish))
+}
+
+fn House.grant(edit self, wish: Wish) {
+  @purse -= wish.cost
+  @granted.push(wish)
+}
 
 pub fn cask_price(wood: Wood, liters: Liters) -> Lire { wood.price * (liters + 20) / 2 }
 
@@ -96,9 +117,11 @@ pub fn House.outcome_of(self, plan: Plan) -> Outcome {
 
   var stock = @stock
   made = stock.work_year(plan, @weather())
+  sales = made.batches.map(batch => books.sell(batch, @stock.stars))
   entry = Entry {
     year: @year(),
-    sales: made.batches.map(batch => books.sell(batch, @stock.stars)),
+    sales,
+    filled: @open_orders().filter(order => order.is_filled_by(sales)),
     must: made.must,
     evaporated: made.evaporated,
     grapes: (made.must * (plan.grapes?.price_after(@weather()) else 0)).ceil_div(ml_per_liter),

@@ -46,3 +46,41 @@ test "a house that sells nothing runs up interest, and is sold by the bank" {
   expect purses == [250, -100, -458, -844, -1261, -1711, -2197]
   expect house.stage == :ruined
 }
+
+fn house_in(year: Year) -> House {
+  var house = House(4)
+  while house.year() < year { _ = house.play(:work(usual, 1)) }
+  house
+}
+
+fn fills(house: House, plan: Plan) -> List<Order> { house.outcome_of(plan).entry.filled }
+
+test "an order is filled once, in its own three years, by enough bottles that are good enough" {
+  seventy = Plan { ..usual, bottles: 70 }
+  expect [1902, 1903, 1905, 1906].map(year => fills(house_in(year), seventy).size) == [0, 1, 1, 0]
+
+  var house = house_in(1903)
+  expect fills(house, Plan { ..usual, bottles: 69 }).is_empty()
+  expect fills(house, Plan { ..usual, tap: season.Tap { at: 1, bottles: 99 } }).is_empty()
+  expect house.play(:work(seventy, 1))
+  expect fills(house, seventy).is_empty()
+}
+
+test "the bishop's cook wants the taste of cherry, and not just a cherry cask" {
+  var late = house_in(1912)
+  expect late.play(:buy_cask(:cherry, 10))
+  expect fills(late, usual).is_empty()
+
+  var early = house_in(1907)
+  expect early.play(:buy_cask(:cherry, 10)) and early.play(:work(Plan { ..usual, bottles: 35 }, 5))
+  expect fills(early, usual) == [Order.bishop]
+}
+
+test "a wish is granted once, in its own years, and never on credit" {
+  expect not house_in(1906).allows(:grant(:roof)) and not house_in(1910).allows(:grant(:roof))
+  expect not House { ..house_in(1907), purse: 899 }.allows(:grant(:roof))
+
+  var house = House { ..house_in(1909), purse: 2000 }
+  expect house.play(:grant(:roof)) and not house.play(:grant(:roof))
+  expect house.purse == 1100
+}
