@@ -47,7 +47,11 @@ pub fn Cellar.install(edit self, wood: Wood, liters: Liters) {
 }
 
 // One piece of a year's work. `at` is a cask's place, counted from the top.
-pub type Chore = bottle(at: Size, wanted: Ml) | top_up(at: Size) | fill(harvest: Harvest) | rest
+pub type Chore =
+  | bottle(at: Size, wanted: Ml)
+  | top_up(at: Size)
+  | fill(harvest: Harvest, wanted: Ml)
+  | rest
 
 // Returns the vinegar that the chore moved.
 pub fn Cellar.work(edit self, chore: Chore) -> Vinegar {
@@ -64,7 +68,7 @@ pub fn Cellar.work(edit self, chore: Chore) -> Vinegar {
   match chore {
     :bottle(at, wanted) => @bottle(at, wanted)
     :top_up(at) => @top_up(at)
-    :fill(harvest) => @fill(harvest)
+    :fill(harvest, wanted) => @fill(harvest, wanted)
     :rest => @rest()
   }
 }
@@ -90,10 +94,11 @@ fn Cellar.top_up(edit self, at: Size) -> Vinegar {
   poured
 }
 
-fn Cellar.fill(edit self, harvest: Harvest) -> Vinegar {
-  claim received(old @casks[0], result, @casks[0]) and @casks[0].room() == 0
+fn Cellar.fill(edit self, harvest: Harvest, wanted: Ml) -> Vinegar {
+  claim received(old @casks[0], result, @casks[0])
+  claim result.volume() == min(wanted, old @casks[0].room())
 
-  must = vinegar.must(harvest, @casks[0].room())
+  must = vinegar.must(harvest, min(wanted, @casks[0].room()))
   @casks[0].receive(must)
   @bought.mix_in(must)
   must

@@ -2,7 +2,7 @@
 fn two_casks() -> Cellar {
   var cellar = Cellar(:oak, 25)
   cellar.install(:cherry, 10)
-  for chore in [Chore.fill(0), :top_up(1), :fill(1)] { _ = cellar.work(chore) }
+  for chore in [Chore.fill(0, 99_000), :top_up(1), :fill(1, 99_000)] { _ = cellar.work(chore) }
   cellar
 }
 
@@ -10,7 +10,7 @@ test "bottles drawn at the foot pull younger vinegar down the stairs" {
   var cellar = two_casks()
   expect cellar.work(:bottle(1, 5000)).harvests == [5000]
   expect cellar.work(:top_up(1)).harvests == [3000, 2000]
-  expect cellar.work(:fill(2)).harvests == [0, 0, 5000]
+  expect cellar.work(:fill(2, 99_000)).harvests == [0, 0, 5000]
   expect cellar.casks[0].contents.harvests == [12_000, 8000, 5000]
   expect cellar.casks[1].contents.harvests == [8000, 2000]
 }

@@ -6,11 +6,11 @@ pub const years_per_keeper = 20
 
 // `household` is what the family lives on in a year, and `aim` is the score to leave to the heir.
 pub table Keeper | title: Str | household: Int | aim: Tenths {
-  elvira         | "Elvira"   | 350            | 600
-  tullio         | "Tullio"   | 600            | 700
+  elvira         | "Elvira"   | 300            | 600
+  tullio         | "Tullio"   | 500            | 700
   marisa         | "Marisa"   | 900            | 800
-  dario          | "Dario"    | 1500           | 870
-  chiara         | "Chiara"   | 2600           | 930
+  dario          | "Dario"    | 1500           | 850
+  chiara         | "Chiara"   | 2600           | 910
 }
 
 pub fn Keeper.first_year(self) -> Year { calendar.first_year + Int(self) * years_per_keeper }

@@ -16,9 +16,9 @@ pub const most_points_per_wood = 40
 pub table Seal | title: Str    | from: Tenths | price: Int {
   plain        | "Pickling"    | 0            | 2
   kitchen      | "Kitchen"     | 300          | 6
-  red          | "Red seal"    | 500          | 18
-  silver       | "Silver seal" | 650          | 36
-  gold         | "Gold seal"   | 780          | 70
+  red          | "Red seal"    | 500          | 20
+  silver       | "Silver seal" | 650          | 40
+  gold         | "Gold seal"   | 780          | 72
   heirloom     | "Heirloom"    | 900          | 140
 }
 

@@ -38,9 +38,9 @@ pub fn Order.is_filled_by(self, sales: [Sale]) -> Bool {
 }
 
 pub table Wish | year: Year | title: Str                       | cost: Lire | memory: Str {
-  roof         | 1907       | "A roof that doesn't leak"       | 900        | "The children slept dry."
-  parcels      | 1916       | "Parcels for a son at the front" | 1200       | "Tullio came home, thin but whole."
-  wedding      | 1927       | "A wedding for Ada"              | 2500       | "The whole valley danced at Ada's wedding."
+  roof         | 1907       | "A roof that doesn't leak"       | 800        | "The children slept dry."
+  parcels      | 1916       | "Parcels for a son at the front" | 1000       | "Tullio came home, thin but whole."
+  wedding      | 1927       | "A wedding for Ada"              | 2000       | "The whole valley danced at Ada's wedding."
   farm         | 1932       | "Saving a brother's farm"        | 3000       | "Beppe kept his fields."
   hiding       | 1944       | "Hiding the Finzi family"        | 3000       | "Four people lived a winter behind the casks."
   university   | 1951       | "University for Nives"           | 5000       | "Nives became the valley's first woman doctor."

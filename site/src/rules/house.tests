@@ -5,15 +5,15 @@ test "a year's books add up" {
   expect house.weather() == :fair
   expect house.play(:work(usual, 1))
 
-  // 45 bottles at 18 lire, less 11.25 liters of must at 22 lire, and the household.
-  expect house.purse == 600 + 810 - 248 - 350
+  // 45 bottles at 20 lire, less 11.25 liters of must at 22 lire, and the household.
+  expect house.purse == 600 + 900 - 248 - 300
   expect house.year() == 1902
 }
 
 test "a younger cask sells for what it holds, and is tapped only in the first of several years" {
   var house = House(4)
   expect house.play(:work(Plan { ..usual, tap: season.Tap { at: 1, bottles: 10 } }, 2))
-  expect house.entries.map(entry => entry.sales.map(sale => sale.takings())) == [[810, 60], [810]]
+  expect house.entries.map(entry => entry.sales.map(sale => sale.takings())) == [[900, 60], [900]]
 }
 
 test "a new cask is paid for, and filled from the one above" {
@@ -43,7 +43,7 @@ test "work stops after twenty years, until the heir takes the keys" {
 test "a house that sells nothing runs up interest, and is sold by the bank" {
   var house = House(4), purses = List<Int>()
   while house.play(:work(Plan { bottles: 0, grapes: none }, 1)) { purses.push(house.purse) }
-  expect purses == [250, -100, -458, -844, -1261, -1711, -2197]
+  expect purses == [300, 0, -300, -624, -973, -1350, -1758, -2198]
   expect house.stage == :ruined
 }
 
@@ -78,9 +78,9 @@ test "the bishop's cook wants the taste of cherry, and not just a cherry cask" {
 
 test "a wish is granted once, in its own years, and never on credit" {
   expect not house_in(1906).allows(:grant(:roof)) and not house_in(1910).allows(:grant(:roof))
-  expect not House { ..house_in(1907), purse: 899 }.allows(:grant(:roof))
+  expect not House { ..house_in(1907), purse: 799 }.allows(:grant(:roof))
 
   var house = House { ..house_in(1909), purse: 2000 }
   expect house.play(:grant(:roof)) and not house.play(:grant(:roof))
-  expect house.purse == 1100
+  expect house.purse == 1200
 }

@@ -2,7 +2,7 @@
 // wait.
 import json { Json }
 import ./calendar
-import ./cask { Cask }
+import ./cask { Cask, ml_per_liter }
 import ./cellar { Cellar, Chore }
 import ./grading { Stars, Tasting }
 import ./grapes { Vineyard, Weather }
@@ -15,7 +15,18 @@ pub type Bottles = Int where 0 <= it <= 1000
 
 // Bottles from a younger cask, on top of those from the oldest.
 pub data Tap { at: Size, bottles: Bottles }
-pub data Plan { bottles: Bottles, grapes: Vineyard?, tap: Tap? = none }
+
+// The most liters of must to buy. `to_the_brim` is enough to fill any cask.
+pub const to_the_brim = 100
+pub type MustLimit = Int where 1 <= it <= to_the_brim
+
+pub data Plan {
+  bottles: Bottles,
+  grapes: Vineyard?,
+  most_must: MustLimit = to_the_brim,
+  tap: Tap? = none,
+}
+
 pub Plan is Json
 
 // What is repeated when a plan is kept for several years, since a younger cask is tapped only once.
@@ -46,7 +57,10 @@ pub fn Stock.chores(self, plan: Plan) -> List<Chore> {
   }
 
   for at in reverse 1..=foot { chores.push(:top_up(at)) }
-  if plan.grapes is not none { chores.push(:fill(@stars.size)) }
+  if plan.grapes is not none {
+    chores.push(:fill(@stars.size, plan.most_must * ml_per_liter))
+  }
+
   chores.push(:rest)
   chores
 }
@@ -58,7 +72,7 @@ pub fn Stock.work_year(edit self, plan: Plan, weather: Weather) -> Yield {
     match chore {
       :bottle(_, _) => made.batches.push(moved)
       :top_up(_) => {}
-      :fill(_) => made.must = moved.volume()
+      :fill(_, _) => made.must = moved.volume()
       :rest => made.evaporated = moved.volume()
     }
   }

@@ -4,7 +4,8 @@ import ./woods { Wood }
 test "a year bottles first, and then tops up from the foot of the stairs" {
   plan = Plan { bottles: 30, grapes: :plain, tap: Tap { at: 1, bottles: 5 } }
   expect inherited_stock().chores(plan) == [
-    Chore.bottle(3, 3000), :bottle(1, 500), :top_up(3), :top_up(2), :top_up(1), :fill(25), :rest,
+    Chore.bottle(3, 3000), :bottle(1, 500), :top_up(3), :top_up(2), :top_up(1), :fill(25, 100_000),
+    :rest,
   ]
 }
 
@@ -14,6 +15,11 @@ test "the must replaces what was bottled and what evaporated" {
   lost = 1800 + 2400 + 1500 + 1050
   expect (made.must, made.evaporated) == (3000 + lost, lost)
   expect stock.stars.last() == 5
+}
+
+test "a plan can buy less must than there is room for" {
+  var stock = inherited_stock()
+  expect stock.work_year(Plan { ..founders_plan, most_must: 4 }, :fair).must == 4000
 }
 
 test "a greedy plan gets only the whole bottles that are above the tap" {
