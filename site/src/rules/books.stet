@@ -35,6 +35,8 @@ pub data Entry {
   oldest: Tasting,
 }
 
+pub fn Entry.bottles(self) -> Int { @sales.sum(sale => sale.bottles()) }
+
 pub fn Entry.balance(self) -> Lire {
   income = @sales.sum(sale => sale.takings()) + @filled.sum(order => order.bonus)
   income - @grapes - @household - @interest

@@ -96,7 +96,7 @@ fn Cellar.top_up(edit self, at: Size) -> Vinegar {
 
 fn Cellar.fill(edit self, harvest: Harvest, wanted: Ml) -> Vinegar {
   claim received(old @casks[0], result, @casks[0])
-  claim result.volume() == min(wanted, old @casks[0].room())
+  claim result.harvests.sum() == min(wanted, old @casks[0].room())
 
   must = vinegar.must(harvest, min(wanted, @casks[0].room()))
   @casks[0].receive(must)

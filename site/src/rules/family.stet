@@ -8,7 +8,7 @@ pub const years_per_keeper = 20
 pub table Keeper | title: Str | household: Int | aim: Tenths {
   elvira         | "Elvira"   | 300            | 600
   tullio         | "Tullio"   | 500            | 700
-  marisa         | "Marisa"   | 900            | 800
+  marisa         | "Marisa"   | 700            | 800
   dario          | "Dario"    | 1500           | 850
   chiara         | "Chiara"   | 2600           | 910
 }

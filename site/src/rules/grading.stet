@@ -19,7 +19,7 @@ pub table Seal | title: Str    | from: Tenths | price: Int {
   red          | "Red seal"    | 500          | 20
   silver       | "Silver seal" | 650          | 40
   gold         | "Gold seal"   | 780          | 72
-  heirloom     | "Heirloom"    | 900          | 140
+  heirloom     | "Heirloom"    | 900          | 170
 }
 
 pub fn seal_for(score: Tenths) -> Seal {

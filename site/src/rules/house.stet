@@ -8,6 +8,7 @@ import ./family { Keeper }
 import ./grading
 import ./grapes { Weather }
 import ./hopes { Order, Wish }
+import ./legacy { Legacy }
 import ./season { Plan, Stock }
 import ./woods { Wood }
 
@@ -33,6 +34,7 @@ pub type House {
   pub readonly habit: Plan = season.founders_plan,
   pub readonly entries: List<Entry> = [],
   pub readonly granted: List<Wish> = [],
+  pub readonly legacies: List<Legacy> = [],
 }
 
 pub fn House.new(seed: Int) -> House { House { seed, stock: season.inherited_stock() } }
@@ -112,7 +114,7 @@ pub data Outcome { stock: Stock, entry: Entry, purse: Lire }
 pub fn House.outcome_of(self, plan: Plan) -> Outcome {
   // Every batch is graded by what is in it, whichever cask the plan drew it from.
   claim every sale in result.entry.sales {
-    sale.tasting == grading.taste(sale.contents, @stock.stars)
+    if grading.taste(sale.contents, @stock.stars) returns tasting { sale.tasting == tasting }
   }
 
   var stock = @stock
@@ -150,7 +152,27 @@ fn House.work_year(edit self, plan: Plan) {
     @stage = :ruined
   } else if @year() > @keeper.last_year() {
     @stage = if @keeper.heir() is none { :finished } else { :handing_over }
+    @legacies.push(@legacy())
   }
+}
+
+fn House.legacy(self) -> Legacy {
+  entries = @entries.filter(entry => @keeper.keeps(entry.year))
+  Legacy {
+    keeper: @keeper,
+    score_found: entries[0].oldest.score(),
+    stock: @stock,
+    purse: @purse,
+    bottles: entries.sum(entry => entry.bottles()),
+    orders: entries.flat_map(entry => entry.filled),
+    wishes: @granted.filter(wish => @keeper.keeps(wish.year)),
+  }
+}
+
+pub fn House.laurels(self) -> Int {
+  @entries.sum(entry => entry.filled.size)
+    + @granted.size
+    + @legacies.count(it => it.is_well_kept())
 }
 
 fn House.take_keys(edit self) {

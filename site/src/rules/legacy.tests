@@ -1,0 +1,46 @@
+import ./house { House }
+import ./players
+import ./season { Bottles, Plan, Tap }
+
+fn after_twenty_years(bottles: Bottles, last_year: Plan) -> Legacy {
+  var house = House(4)
+  for _ in 0..19 {
+    _ = house.play(:work(Plan { bottles, grapes: :hillside }, 1))
+  }
+
+  _ = house.play(:work(last_year, 1))
+  house.legacies[0]
+}
+
+const sparing = Plan { bottles: 30, grapes: :hillside }
+
+test "a keeper who sells sparingly earns the cellar's laurel" {
+  left = after_twenty_years(30, sparing)
+  expect (left.name(), left.laurels(), left.bottles) == ("Elvira the Austere", 1, 600)
+  expect left.score_found == 556
+  expect not Legacy { ..left, purse: -1 }.is_well_kept()
+}
+
+test "stripping the upper casks loses that laurel, however good the oldest is" {
+  left = after_twenty_years(30, Plan { bottles: 0, grapes: none, tap: Tap { at: 0, bottles: 400 } })
+  expect left.score_left() >= Keeper.elvira.aim and not left.is_well_kept()
+}
+
+expect after_twenty_years(100, sparing).name() == "Elvira the Thirsty"
+
+test "a careful player lasts the century, whatever the weather" {
+  seed = each(1..=6)
+  var house = House(seed)
+  for move in players.careful_moves(seed, 2001) { expect house.play(move) }
+  expect house.stage == :finished and house.legacies.size == 5
+  expect house.laurels() == house.legacies.sum(it => it.laurels())
+
+  // These were recorded from a run, so that any change to the game's balance is noticed.
+  expect house.laurels() == [18, 21, 19, 18, 15, 18][seed - 1]
+}
+
+test "a family that never changes the founder's ways is ruined in the end" {
+  var house = House(4)
+  while house.play(:work(season.founders_plan, 5)) or house.play(:take_keys) {}
+  expect house.stage == :ruined and house.year() > 1950
+}

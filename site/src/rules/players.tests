@@ -1,0 +1,59 @@
+// A scripted player, for the tests that need a whole century.
+import ./cask { Liters }
+import ./grapes { Vineyard }
+import ./hopes { Wish }
+import ./house { House, Move, cask_price }
+import ./season { Plan, Tap }
+import ./woods { Wood }
+
+const shopping_list: List<(Wood, Liters)> = [
+  (:cherry, 15), (:acacia, 100), (:juniper, 60), (:oak, 100),
+]
+
+// The moves of a player who saves for the family, builds up the cellar and then sells sparingly.
+pub fn careful_moves(seed: Int, until: Int) -> List<Move> {
+  var house = House(seed), moves = List<Move>()
+  while house.year() < until {
+    move = careful_move(house)
+    if not house.play(move) { break }
+    moves.push(move)
+  }
+
+  moves
+}
+
+fn careful_move(house: House) -> Move {
+  var choices: List<Move> = [:take_keys]
+  for wish in house.open_wishes() { choices.push(:grant(wish)) }
+  if shopping_list.get(house.stock.cellar.casks.size - 4) is some((wood, liters)) {
+    soon =
+      Wish.all.filter(wish => (wish.year - house.year()).abs() <= 2 and not house.granted.has(wish))
+    if house.purse - soon.sum(wish => wish.cost) >= cask_price(wood, liters) + liters * 20 {
+      choices.push(:buy_cask(wood, liters))
+    }
+  }
+
+  choices.first_where(move => house.allows(move)) else :work(careful_plan(house), 1)
+}
+
+fn careful_plan(house: House) -> Plan {
+  vineyard = if house.year() < 1935 or house.purse < 0 {
+    Vineyard.hillside
+  } else {
+    Vineyard.old_vines
+  }
+
+  usual = Plan {
+    bottles: if house.year() < 1975 { 45 } else { 22 },
+    grapes: if house.weather() is :hail { none } else { vineyard },
+  }
+
+  order = house.open_orders().first() else return usual
+  for at in 0..house.stock.cellar.foot() {
+    bottles = min(order.bottles, 70)
+    plan = Plan { ..usual, bottles, tap: Tap { at, bottles: order.bottles - bottles } }
+    if not house.outcome_of(plan).entry.filled.is_empty() { return plan }
+  }
+
+  usual
+}
