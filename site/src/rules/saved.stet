@@ -1,0 +1,23 @@
+// A game is saved as its moves, so whatever is loaded has come through the rules.
+import json { Json }
+import ./house { House, Move }
+
+// Everyone's first century has this weather, which opens with a fair year, a fine one and hail.
+const first_seed = 4
+
+pub data Saved { seed: Int = first_seed, moves: List<Move> = [] }
+pub Saved is Json
+
+pub fn Saved.replay(self) -> House {
+  var house = House(@seed)
+  for move in @moves { _ = house.play(move) }
+  house
+}
+
+// Keepers can think better of their own moves, but an heir can't undo a parent's.
+pub fn Saved.can_undo(self) -> Bool { @moves.last() is some(move) and move is not :take_keys }
+
+test "a move that the rules refuse has no effect, even if it was saved" {
+  house = Saved { moves: [:grant(:vineyard), :take_keys, :buy_cask(:juniper, 100)] }.replay()
+  expect house == House(first_seed)
+}

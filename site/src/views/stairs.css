@@ -1,0 +1,15 @@
+.stairs { border: 1px solid var(--border); border-radius: 14px; overflow: hidden; background: var(--card) }
+svg { display: block; width: 100%; height: auto }
+text { text-anchor: middle }
+
+.tread { fill: #927a5e }
+.score rect { fill: var(--seal); stroke: #0006 }
+.score text { fill: var(--on-seal); font-size: 17px; font-weight: 700 }
+.wood { fill: #f5e9d2; font-size: 15px }
+.detail { fill: #d3c0a2; font-size: 13px }
+
+/* On a phone the picture is too small for fine print, so only the scores are kept. */
+@media (max-width: 640px) {
+  .wood, .detail { display: none }
+  .score { scale: 1.5 }
+}

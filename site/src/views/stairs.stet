@@ -1,0 +1,61 @@
+// The picture of the cellar.
+import ../game
+import ../rules/cask { Cask }
+import ../rules/grading { Tasting }
+import ./barrel { Barrel, BarrelDefs }
+import ./room { Room }
+import ./steps { Step, scene_height, scene_width, steps_for }
+import ./words
+
+pub view Stairs() {
+  live stock = game.house.stock
+  live places = steps_for(@stock.cellar.casks)
+
+  <section class="stairs" aria-label="The cellar">
+    <svg viewBox="0 0 {scene_width} {scene_height}">
+      <defs><BarrelDefs/><StoneDefs/></defs>
+      <Room weather={game.house.weather()}/>
+      <Stone right={scene_width} floor={440.0}/>
+      for at, step in @places.reversed() key at {
+        <Stone right={step.x + step.width / 2.0} floor={step.floor}/>
+      }
+      for at, cask in @stock.cellar.casks key at {
+        step = @places[at]
+        <g class="cask">
+          <g transform="translate({step.x} {step.center_y()}) scale({step.radius / 100.0})">
+            <Barrel cask={cask} now={@stock.stars.size}/>
+          </g>
+          <Plaque cask={cask} tasting={@stock.taste(at)} step={step}/>
+        </g>
+      }
+    </svg>
+  </section>
+}
+
+view StoneDefs() {
+  <linearGradient id="stone" gradientUnits="userSpaceOnUse" x1="620" y1="200" x2="480" y2="620">
+    <stop offset="0" stop-color="#66533f"/>
+    <stop offset="1" stop-color="#211915"/>
+  </linearGradient>
+}
+
+view Stone(right: F64, floor: F64) {
+  <rect y={floor} width={right} height={scene_height - floor} fill="url(#stone)"/>
+  <rect class="tread" x="-4" y={floor} width={right + 8.0} height="7" rx="3"/>
+}
+
+view Plaque(cask: Cask, tasting: Tasting, step: Step) {
+  <g class="plaque" transform="translate({step.x} {step.floor})">
+    if cask.volume() > 0 {
+      <g class="score seal-{tasting.seal().name}">
+        <rect x="-26" y="15" width="52" height="24" rx="12"/>
+        <text y="33">{words.tenths(tasting.score())}</text>
+      </g>
+    }
+    <text class="wood" y="57">{cask.wood.title}</text>
+    <text class="detail" y="73">"{cask.liters} L"</text>
+    <text class="detail" y="88">
+      if cask.volume() > 0 { "{words.tenths(tasting.age)} years" } else { "empty" }
+    </text>
+  </g>
+}

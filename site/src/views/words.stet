@@ -1,0 +1,24 @@
+// How the page writes its numbers.
+import ../rules/books { Lire }
+import ../rules/cask { Cask }
+import ../rules/grading { Tenths }
+import ../rules/vinegar { Ml }
+
+pub fn tenths(amount: Tenths) -> Text { (F64(amount) / 10.0).to_fixed(1) }
+
+pub fn liters(volume: Ml) -> Text { "{tenths((volume + 50) / 100)} L" }
+
+pub fn ml(volume: Ml) -> Text { "{volume.with_commas()} ml" }
+
+pub fn lire(amount: Lire) -> Text {
+  "{if amount < 0 { "−" } else { "" }}₤{amount.abs().with_commas()}"
+}
+
+pub fn signed_lire(amount: Lire) -> Text {
+  if amount > 0 { "+{lire(amount)}" } else { lire(amount) }
+}
+
+pub fn cask_name(cask: Cask) -> Text { "{cask.liters} L {cask.wood.name}" }
+
+expect [0, 49, 50, 11_250].map(liters) == ["0.0 L", "0.0 L", "0.1 L", "11.3 L"]
+expect [-1200, 0, 5].map(signed_lire) == ["−₤1,200", "₤0", "+₤5"]
