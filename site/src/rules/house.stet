@@ -126,7 +126,7 @@ pub fn House.outcome_of(self, plan: Plan) -> Outcome {
     filled: @open_orders().filter(order => order.is_filled_by(sales)),
     must: made.must,
     evaporated: made.evaporated,
-    grapes: (made.must * (plan.grapes?.price_after(@weather()) else 0)).ceil_div(ml_per_liter),
+    grapes: (made.must * plan.grapes.price_after(@weather())).ceil_div(ml_per_liter),
     household: @keeper.household,
     interest: books.interest_on(@purse),
     oldest: @stock.taste_oldest(),

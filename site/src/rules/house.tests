@@ -42,7 +42,10 @@ test "work stops after twenty years, until the heir takes the keys" {
 
 test "a house that sells nothing runs up interest, and is sold by the bank" {
   var house = House(4), purses = List<Int>()
-  while house.play(:work(Plan { bottles: 0, grapes: none }, 1)) { purses.push(house.purse) }
+  while house.play(:work(Plan { bottles: 0, grapes: :plain, most_must: 0 }, 1)) {
+    purses.push(house.purse)
+  }
+
   expect purses == [300, 0, -300, -624, -973, -1350, -1758, -2198]
   expect house.stage == :ruined
 }

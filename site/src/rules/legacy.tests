@@ -22,7 +22,13 @@ test "a keeper who sells sparingly earns the cellar's laurel" {
 }
 
 test "stripping the upper casks loses that laurel, however good the oldest is" {
-  left = after_twenty_years(30, Plan { bottles: 0, grapes: none, tap: Tap { at: 0, bottles: 400 } })
+  left = after_twenty_years(30, Plan {
+    bottles: 0,
+    grapes: :plain,
+    most_must: 0,
+    tap: Tap { at: 0, bottles: 400 },
+  })
+
   expect left.score_left() >= Keeper.elvira.aim and not left.is_well_kept()
 }
 

@@ -45,7 +45,8 @@ fn careful_plan(house: House) -> Plan {
 
   usual = Plan {
     bottles: if house.year() < 1975 { 45 } else { 22 },
-    grapes: if house.weather() is :hail { none } else { vineyard },
+    grapes: vineyard,
+    most_must: if house.weather() is :hail { 0 } else { season.to_the_brim },
   }
 
   order = house.open_orders().first() else return usual

@@ -18,19 +18,19 @@ pub data Tap { at: Size, bottles: Bottles }
 
 // The most liters of must to buy. `to_the_brim` is enough to fill any cask.
 pub const to_the_brim = 100
-pub type MustLimit = Int where 1 <= it <= to_the_brim
+pub type MustLimit = Int where 0 <= it <= to_the_brim
 
 pub data Plan {
   bottles: Bottles,
-  grapes: Vineyard?,
+  grapes: Vineyard,
   most_must: MustLimit = to_the_brim,
   tap: Tap? = none,
 }
 
 pub Plan is Json
 
-// What is repeated when a plan is kept for several years, since a younger cask is tapped only once.
-pub fn Plan.routine(self) -> Plan { Plan { ..self, tap: none } }
+// What carries over to the next year. Tapping a younger cask and stinting on must don't.
+pub fn Plan.routine(self) -> Plan { Plan { ..self, most_must: to_the_brim, tap: none } }
 
 pub fn bottles_in(cask: Cask) -> Bottles { cask.spare() / bottle_ml }
 
@@ -57,7 +57,7 @@ pub fn Stock.chores(self, plan: Plan) -> List<Chore> {
   }
 
   for at in reverse 1..=foot { chores.push(:top_up(at)) }
-  if plan.grapes is not none {
+  if plan.most_must > 0 {
     chores.push(:fill(@stars.size, plan.most_must * ml_per_liter))
   }
 
@@ -77,8 +77,7 @@ pub fn Stock.work_year(edit self, plan: Plan, weather: Weather) -> Yield {
     }
   }
 
-  // A harvest that wasn't bought has no milliliters, so its rating never counts.
-  @stars.push(plan.grapes?.stars_after(weather) else 1)
+  @stars.push(plan.grapes.stars_after(weather))
   made
 }
 

@@ -24,7 +24,7 @@ test "a plan can buy less must than there is room for" {
 
 test "a greedy plan gets only the whole bottles that are above the tap" {
   var stock = inherited_stock()
-  made = stock.work_year(Plan { bottles: 1000, grapes: none }, :fair)
+  made = stock.work_year(Plan { bottles: 1000, grapes: :plain, most_must: 0 }, :fair)
   expect made.batches.map(batch => batch.volume()) == [13_950 - 3750]
   expect made.must == 0
 }
