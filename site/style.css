@@ -37,3 +37,20 @@ body { font-variant-numeric: lining-nums }
 .page { max-width: 1400px; margin-inline: auto; padding: 14px 24px 56px }
 .desk { display: grid; grid-template-columns: minmax(0, 1fr) 370px; gap: 18px; align-items: start }
 .cellar-side { display: grid; grid-template-columns: minmax(0, 1fr); gap: 18px }
+
+.paper {
+  --primary: #7d2230;
+  --primary-hover: #661a26;
+  --primary-foreground: #fff6e4;
+  display: grid;
+  grid-template-columns: minmax(0, 1fr);
+  gap: 12px;
+  padding: 16px 20px 20px;
+  border-radius: 14px;
+  background: var(--card);
+  color: var(--foreground);
+  accent-color: var(--primary);
+  box-shadow: inset 0 0 50px #b0823a30;
+}
+.paper h2 { font-size: 1.5rem; font-style: italic; font-weight: 400 }
+.desk > .paper { position: sticky; top: 14px }

@@ -1,9 +1,16 @@
+import widgets/tooltips
+import ./game
+import ./views/daybook { Daybook }
+import ./views/masthead { Masthead }
 import ./views/stairs { Stairs }
 
 view Page() {
   <div class="page dark">
+    <Masthead/>
     <main class="desk">
       <div class="cellar-side"><Stairs/></div>
+      if game.house.stage is :working { <Daybook/> }
     </main>
+    <tooltips.Tooltips/>
   </div>
 }

@@ -1,7 +1,44 @@
 // The page's state. All that is stored is the list of moves, and the house is worked out from it.
 import storage
+import ./rules/house { Move }
 import ./rules/saved { Saved }
+import ./rules/season { Plan }
 
-live slot = storage.slot("vinegar-stairs", Saved {})
+// This year's plan, once the player has changed it from last year's.
+var draft: Plan? = none
+
+live slot = storage.slot("vinegar-stairs", Saved {}, on.outside_change: @draft = none)
 
 pub live house = @slot.value.replay()
+pub live plan = @draft else @house.habit
+pub live outcome = @house.outcome_of(@plan)
+pub live can_undo = @slot.value.can_undo()
+
+pub fn revise(revised: Plan) { @draft = revised }
+
+pub fn play(move: Move) {
+  if not @house.allows(move) { return }
+  @draft = match move {
+    :work(_, _) => none
+    // A new cask moves the others, so the tap might be left in the wrong one.
+    :buy_cask(_, _) => Plan { ..@plan, tap: none }
+    :grant(_) | :take_keys => @draft
+  }
+
+  save(@slot.value.moves + [move])
+}
+
+// Taking back a year brings back its plan too, ready to be corrected.
+pub fn undo() {
+  if not @can_undo { return }
+  var moves = copy @slot.value.moves
+  @draft = if moves.pop() is some(:work(undone, _)) { undone } else { none }
+  save(moves)
+}
+
+// If another tab has just moved, this one's choice was about a house that has gone, so it's
+// dropped.
+fn save(moves: List<Move>) {
+  seen = @slot.value
+  @slot.change(newest => if newest == seen { newest.moves = moves })
+}

@@ -8,6 +8,7 @@ import ./season { Stock }
 
 // There is a laurel for each order and each wish, and one for the cellar.
 pub const laurels_per_keeper = 5
+pub const most_laurels = laurels_per_keeper * Keeper.all.size
 
 // A fine oldest cask earns no laurel if the casks above it were stripped to pay for it.
 pub const least_percent_full = 75

@@ -1,0 +1,136 @@
+// The paper on which the player plans a year.
+import ../game
+import ../rules/cask { ml_per_liter }
+import ../rules/grapes { Vineyard }
+import ../rules/lull
+import ../rules/season { Plan, Tap, bottles_in, to_the_brim }
+import ./reckoning { Reckoning }
+import ./words
+
+pub view Daybook() {
+  <section class="paper light" aria-label="This year's plan">
+    <h2>"Autumn {game.house.year()}"</h2>
+    <Draw/>
+    <YoungerCask/>
+    <Grapes/>
+    <Must/>
+    <Reckoning/>
+    <Proceed/>
+  </section>
+}
+
+view Draw() {
+  live cellar = game.house.stock.cellar
+  live most = bottles_in(@cellar.casks[@cellar.foot()])
+  live bottles = min(game.plan.bottles, @most)
+
+  <Slider
+    label="Bottles from the oldest cask"
+    amount={@bottles}
+    most={@most}
+    reading="{@bottles}"
+    on.slide={game.revise(Plan { ..game.plan, bottles: value })}
+  />
+}
+
+view YoungerCask() {
+  live stock = game.house.stock
+
+  fn set_tap(tap: Tap?) { game.revise(Plan { ..game.plan, tap }) }
+
+  <select
+    aria-label="Tap a younger cask"
+    value={game.plan.tap?.at}
+    on.change={set_tap(value.map(at => Tap { at, bottles: 20 }))}
+  >
+    <option value="">"Tap no younger cask"</option>
+    for at in 0..@stock.cellar.foot() {
+      <option value="{at}">
+        "Also tap the {words.cask_name(@stock.cellar.casks[at])} ({@stock.taste(at).seal().title})"
+      </option>
+    }
+  </select>
+  if game.plan.tap is some(tap) {
+    most = bottles_in(@stock.cellar.casks[tap.at])
+    bottles = min(tap.bottles, most)
+    <Slider
+      label="Bottles from that cask, this year only"
+      amount={bottles}
+      most={most}
+      reading="{bottles}"
+      on.slide={set_tap(Tap { ..tap, bottles: value })}
+    />
+  }
+}
+
+view Grapes() {
+  live weather = game.house.weather()
+
+  <fieldset class="grapes">
+    <legend>"Grapes. "<em class.danger={@weather is :hail}>{@weather.report}</em></legend>
+    for vineyard in Vineyard.all {
+      stars = vineyard.stars_after(@weather)
+      <label>
+        <input
+          type="radio"
+          name="grapes"
+          value={vineyard.name}
+          checked={game.plan.grapes == vineyard}
+          on.change={game.revise(Plan { ..game.plan, grapes: vineyard })}
+        />
+        <span>{vineyard.title}</span>
+        <span class="stars" role="img" aria-label={stars.with_noun("star")}>
+          "{"★".repeat(stars)}{"☆".repeat(5 - stars)}"
+        </span>
+        <small>"{words.lire(vineyard.price_after(@weather))} a liter"</small>
+      </label>
+    }
+  </fieldset>
+}
+
+view Must() {
+  live room = game.house.outcome_of(Plan { ..game.plan, most_must: to_the_brim }).entry.must
+  live most = @room.ceil_div(ml_per_liter)
+
+  // At its far end the slider means "fill it", and so follows any change in the draw.
+  <Slider
+    label="Must for the top cask"
+    amount={min(game.plan.most_must, @most)}
+    most={@most}
+    reading={words.liters(game.outcome.entry.must)}
+    on.slide={game.revise(Plan {
+      ..game.plan,
+      most_must: if value < @most { value } else { to_the_brim },
+    })}
+  />
+}
+
+view Slider(label: Str, amount: Int, most: Int, reading: Str, on.slide: Int) {
+  <label class="slider">
+    <span>{label}</span>
+    <b>{reading}</b>
+    <input
+      type="range"
+      aria-label={label}
+      min="0"
+      max={most}
+      value={amount}
+      on.input={on.slide(value)}
+    />
+  </label>
+}
+
+view Proceed() {
+  live years = lull.quiet_years(game.house, game.plan)
+
+  <div class="proceed">
+    <button class="primary" on.click={game.play(:work(game.plan, 1))}>"Work the year"</button>
+    <button
+      disabled={@years == 1}
+      data-tip="Keeps to this draw and vineyard until something needs you"
+      on.click={game.play(:work(game.plan, @years))}
+    >
+      if @years == 1 { "Work on" } else { "Work on to {game.house.year() + @years}" }
+    </button>
+  </div>
+}

@@ -1,0 +1,54 @@
+import test_tabs { css, open_tab }
+
+with test_tabs
+
+const draw = "Bottles from the oldest cask"
+
+test "the reckoning follows the plan, and working the year makes it so" {
+  tab = open_tab("/")
+  expect tab.texts(css(".reckoning dd")) == ["+₤900", "−₤248", "−₤300", "₤952"]
+
+  // Three liters bottled and 6.75 evaporated are replaced at 42 lire a liter.
+  tab.type(draw, "30")
+  tab.click(css("input[value=old_vines]"))
+  expect tab.texts(css(".slider b")) == ["30", "9.8 L"]
+  expect tab.texts(css(".reckoning dd")) == ["+₤600", "−₤410", "−₤300", "₤490"]
+  tab.click("Work the year")
+  expect tab.texts(css(".masthead dd")) == ["1902", "Elvira", "₤490", "0 of 25"]
+  expect tab.texts(css(".grapes small")) == ["₤9 a liter", "₤19 a liter", "₤37 a liter"]
+  expect tab.texts(css(".grapes .stars")) == ["★★★☆☆", "★★★★☆", "★★★★★"]
+
+  tab.reload()
+  expect tab.texts(css(".purse")) == ["₤490"] and tab.value(draw) == "30"
+}
+
+test "a younger cask's bottles get their own grade, and neither a tap nor short must is repeated" {
+  tab = open_tab("/")
+  tab.type("Tap a younger cask", "Also tap the 60 L oak (Pickling)")
+  tab.type("Bottles from that cask, this year only", "100")
+  tab.type("Must for the top cask", "2")
+  expect tab.texts(css(".reckoning dt"))[..2] == ["45 Red seal at ₤20", "100 Pickling at ₤2"]
+  expect tab.texts(css(".reckoning dd")) == ["+₤900", "+₤200", "−₤44", "−₤300", "₤1,356"]
+  tab.click("Work the year")
+  expect tab.texts(css(".slider b")) == ["45", "29.9 L"]
+}
+
+test "Undo takes back a run of years, and restores its plan" {
+  tab = open_tab("/")
+  expect tab.is_disabled("Undo")
+  tab.type(draw, "60")
+  tab.click("Work on to 1903")
+  expect tab.texts(css(".year")) == ["1903"] and tab.is_disabled("Work on")
+  tab.click("Undo")
+  expect tab.texts(css(".masthead dd")) == ["1901", "Elvira", "₤600", "0 of 25"]
+  expect tab.value(draw) == "60"
+}
+
+test "two tabs play the same game" {
+  (first, second) = (open_tab("/"), open_tab("/"))
+  second.type(draw, "100")
+  first.click("Work the year")
+  expect second.value(draw) == "45"
+  second.click("Work the year")
+  expect first.texts(css(".year")) == ["1903"]
+}
