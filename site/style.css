@@ -18,6 +18,7 @@
   --muted-foreground: light-dark(#66513c, #c0ab8e);
 }
 
+h1, h2, h3, p { margin: 0 }
 body { font-variant-numeric: lining-nums }
 
 .wood-oak { --wood: #b0824a }
@@ -40,6 +41,8 @@ body { font-variant-numeric: lining-nums }
 
 .paper {
   --primary: #7d2230;
+  --secondary: #e7d8b8;
+  --accent: #dfcda7;
   --primary-hover: #661a26;
   --primary-foreground: #fff6e4;
   display: grid;

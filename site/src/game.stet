@@ -1,5 +1,6 @@
 // The page's state. All that is stored is the list of moves, and the house is worked out from it.
 import storage
+import ./playback
 import ./rules/house { Move }
 import ./rules/saved { Saved }
 import ./rules/season { Plan }
@@ -7,17 +8,26 @@ import ./rules/season { Plan }
 // This year's plan, once the player has changed it from last year's.
 var draft: Plan? = none
 
-live slot = storage.slot("vinegar-stairs", Saved {}, on.outside_change: @draft = none)
+live slot = storage.slot("vinegar-stairs", Saved {}, on.outside_change: start_afresh())
 
 pub live house = @slot.value.replay()
 pub live plan = @draft else @house.habit
 pub live outcome = @house.outcome_of(@plan)
 pub live can_undo = @slot.value.can_undo()
 
-pub fn revise(revised: Plan) { @draft = revised }
+fn start_afresh() {
+  playback.stop()
+  @draft = none
+}
+
+pub fn revise(revised: Plan) {
+  playback.stop()
+  @draft = revised
+}
 
 pub fn play(move: Move) {
   if not @house.allows(move) { return }
+  if move is :work(worked, 1) { playback.show(@house.stock, worked) } else { playback.stop() }
   @draft = match move {
     :work(_, _) => none
     // A new cask moves the others, so the tap might be left in the wrong one.
@@ -31,6 +41,7 @@ pub fn play(move: Move) {
 // Taking back a year brings back its plan too, ready to be corrected.
 pub fn undo() {
   if not @can_undo { return }
+  playback.stop()
   var moves = copy @slot.value.moves
   @draft = if moves.pop() is some(:work(undone, _)) { undone } else { none }
   save(moves)

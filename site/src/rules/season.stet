@@ -81,6 +81,20 @@ pub fn Stock.work_year(edit self, plan: Plan, weather: Weather) -> Yield {
   made
 }
 
+// A chore, the vinegar that it moved, and the cellar just afterward.
+pub data Pour { chore: Chore, moved: Vinegar, cellar: Cellar }
+
+// Goes through a year's chores on a copy, so that each can be shown.
+pub fn Stock.rehearse(self, plan: Plan) -> List<Pour> {
+  var cellar = @cellar, pours = List<Pour>()
+  for chore in @chores(plan) {
+    moved = cellar.work(chore)
+    pours.push(Pour { chore, moved, cellar })
+  }
+
+  pours
+}
+
 pub const founders_plan = Plan { bottles: 45, grapes: :hillside }
 
 // The founder filled four casks and left them alone for fifteen years, before he sold a bottle.

@@ -1,5 +1,6 @@
 import ../rules/cask { Cask }
 import ../rules/vinegar { Harvest }
+import ./band { Band }
 import ./layers
 
 const inner_radius = 82.0
@@ -29,12 +30,11 @@ pub view Barrel(cask: Cask, now: Harvest) {
       // Each layer is a sheet that slides up and down behind the older ones.
       for layer in layers.layers_of(cask.contents, now).reversed() {
         top = inner_radius * (1.0 - 2.0 * layers.depth_in_circle(layer.level * fullness))
-        <rect
-          class="layer"
+        <Band
+          layer={layer}
           x="-82"
           width="164"
           height="166"
-          fill="hsl({layer.color.hue} {layer.color.saturation}% {layer.color.lightness}%)"
           style.transform="translateY({(top * 10.0).round() / 10.0}px)"
         />
       }

@@ -1,10 +1,11 @@
 .slider { grid-template-columns: 1fr auto; align-items: baseline; gap: 0 8px; font-weight: 700 }
-.slider b { font-size: 1.35rem; line-height: 1.2 }
-.slider input { grid-column: 1 / -1; width: 100%; margin: 0 }
+.slider > span { grid-column: 1 }
+.slider b { grid-column: 2; font-size: 1.35rem; line-height: 1.2 }
+.slider input { grid-column: 1 / -1; width: 100%; margin: 0; --ring: var(--primary) }
 select { width: 100%; font-size: 0.95rem }
 
 .grapes { display: grid; grid-template-columns: repeat(3, 1fr); gap: 6px; margin: 4px 0 0; padding: 0; border: 0 }
-.grapes legend { margin-bottom: 6px; font-weight: 700 }
+.grapes legend { margin-bottom: 4px; padding: 0; font-weight: 700 }
 .grapes em { font-weight: 400 }
 .grapes label {
   position: relative;

@@ -2,10 +2,10 @@
 import math { pi }
 import ../rules/vinegar { Harvest, Ml, Vinegar }
 
-pub data Color { hue: Int, saturation: Int, lightness: Int }
+pub data Shade { hue: Int, saturation: Int, lightness: Int }
 
 // `level` is the fraction of the whole that is in this layer and those under it.
-pub data Layer { key harvest: Harvest, ml: Ml, level: F64, color: Color }
+pub data Layer { key harvest: Harvest, ml: Ml, level: F64, color: Shade }
 
 // `now` is the harvest that is being picked this year.
 pub fn layers_of(blend: Vinegar, now: Harvest) -> List<Layer> {
@@ -21,17 +21,17 @@ pub fn layers_of(blend: Vinegar, now: Harvest) -> List<Layer> {
 }
 
 // Straw turns to amber, then to garnet, and at last to the black of a plum.
-const color_at_age: List<(Int, Color)> = [
-  (0, Color { hue: 54, saturation: 78, lightness: 72 }),
-  (4, Color { hue: 40, saturation: 88, lightness: 57 }),
-  (10, Color { hue: 24, saturation: 82, lightness: 46 }),
-  (18, Color { hue: 6, saturation: 70, lightness: 36 }),
-  (30, Color { hue: -18, saturation: 62, lightness: 26 }),
-  (50, Color { hue: -46, saturation: 50, lightness: 18 }),
-  (125, Color { hue: -80, saturation: 40, lightness: 9 }),
+const color_at_age: List<(Int, Shade)> = [
+  (0, Shade { hue: 54, saturation: 78, lightness: 72 }),
+  (4, Shade { hue: 40, saturation: 88, lightness: 57 }),
+  (10, Shade { hue: 24, saturation: 82, lightness: 46 }),
+  (18, Shade { hue: 6, saturation: 70, lightness: 36 }),
+  (30, Shade { hue: -18, saturation: 62, lightness: 26 }),
+  (50, Shade { hue: -46, saturation: 50, lightness: 18 }),
+  (125, Shade { hue: -80, saturation: 40, lightness: 9 }),
 ]
 
-pub fn color_of(harvest: Harvest, now: Harvest) -> Color {
+pub fn color_of(harvest: Harvest, now: Harvest) -> Shade {
   age = now - harvest
   next = color_at_age.find_where(stop => stop.0 > age) else (color_at_age.size - 1)
   (from_age, from) = color_at_age[next - 1]
@@ -39,7 +39,7 @@ pub fn color_of(harvest: Harvest, now: Harvest) -> Color {
   (done, span) = (age - from_age, to_age - from_age)
 
   // Every other harvest is a little lighter, so that neighbors can be told apart.
-  Color {
+  Shade {
     hue: from.hue + (to.hue - from.hue) * done / span,
     saturation: from.saturation + (to.saturation - from.saturation) * done / span,
     lightness: from.lightness + (to.lightness - from.lightness) * done / span + harvest % 2 * 4,

@@ -1,25 +1,30 @@
 // The picture of the cellar.
 import ../game
+import ../playback
 import ../rules/cask { Cask }
 import ../rules/grading { Tasting }
 import ./barrel { Barrel, BarrelDefs }
+import ./bottle { BottleDefs }
+import ./pours { Pours }
 import ./room { Room }
 import ./steps { Step, scene_height, scene_width, steps_for }
 import ./words
 
 pub view Stairs() {
-  live stock = game.house.stock
+  // While a year is being shown, the plaques keep the scores that it began with.
+  live stock = playback.showing?.start else game.house.stock
+  live casks = playback.showing?.cellar().casks else @stock.cellar.casks
   live places = steps_for(@stock.cellar.casks)
 
   <section class="stairs" aria-label="The cellar">
     <svg viewBox="0 0 {scene_width} {scene_height}">
-      <defs><BarrelDefs/><StoneDefs/></defs>
+      <defs><BarrelDefs/><BottleDefs/><StoneDefs/></defs>
       <Room weather={game.house.weather()}/>
       <Stone right={scene_width} floor={440.0}/>
       for at, step in @places.reversed() key at {
         <Stone right={step.x + step.width / 2.0} floor={step.floor}/>
       }
-      for at, cask in @stock.cellar.casks key at {
+      for at, cask in @casks key at {
         step = @places[at]
         <g class="cask">
           <g transform="translate({step.x} {step.center_y()}) scale({step.radius / 100.0})">
@@ -27,6 +32,11 @@ pub view Stairs() {
           </g>
           <Plaque cask={cask} tasting={@stock.taste(at)} step={step}/>
         </g>
+      }
+      if playback.showing is some(showing) {
+        <Pours stock={@stock} pours={showing.pours} current={showing.at} places={@places}/>
+      } else if game.house.stage is :working {
+        <Pours stock={@stock} pours={@stock.rehearse(game.plan)} current={none} places={@places}/>
       }
     </svg>
   </section>

@@ -1,4 +1,4 @@
-import test_tabs { css, open_tab }
+import test_tabs { css, open_tab, wait }
 
 with test_tabs
 
@@ -10,4 +10,35 @@ test "the inherited casks stand from youngest to oldest, with a layer for each h
   // Must takes three years to reach the fourth cask, which so lacks the three newest harvests.
   expect tab.count(css(".barrel.wood-oak .layer")) == 25
   expect tab.count(css(".barrel.wood-mulberry .layer")) == 22
+}
+
+test "each stream carries the draw, and what evaporated from the casks below it" {
+  tab = open_tab("/")
+  tab.type("Bottles from the oldest cask", "20")
+  expect tab.texts(css(".flow")) == ["2.0 L", "3.1 L", "4.6 L", "7.0 L", "8.8 L"]
+  expect tab.texts(css(".batch")) == ["20 bottles"]
+  tab.type("Bottles from the oldest cask", "0")
+  expect tab.texts(css(".flow")) == ["1.1 L", "2.6 L", "5.0 L", "6.8 L"]
+  expect tab.count(css(".batch")) == 0
+}
+
+test "a year is shown from the foot of the stairs up, and Undo cuts it short" {
+  tab = open_tab("/")
+  tab.click("Work the year")
+  expect tab.texts(css(".current .flow")) == ["4.5 L"]
+  wait(500ms)
+  expect tab.texts(css(".current .flow")) == ["5.6 L"]
+  tab.click("Undo")
+  expect tab.count(css(".playing")) == 0
+  wait(1s)
+  expect tab.count(css(".playing")) == 0
+}
+
+test "working again while a year is being shown loses neither year" {
+  tab = open_tab("/")
+  tab.click("Work the year")
+  tab.click("Work the year")
+  expect tab.count(css(".playing")) == 1
+  wait(5s)
+  expect tab.count(css(".playing")) == 0 and tab.count(css(".barrel.wood-oak .layer")) == 27
 }

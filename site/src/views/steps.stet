@@ -4,8 +4,8 @@ import ../rules/cask { Cask }
 pub const scene_width = 1000.0
 pub const scene_height = 500.0
 
-const left_margin = 26.0
-const stairs_width = 810.0
+const left_margin = 30.0
+const stairs_width = 806.0
 const lowest_floor = 404.0
 const largest_radius = 88.0
 const least_gap = 18.0
@@ -22,7 +22,7 @@ pub fn steps_for(casks: [Cask]) -> List<Step> {
   count = F64(casks.size)
   scale = min((stairs_width - least_gap * count) / (2.0 * girths.sum()), largest_radius / girths[0])
   gap = (stairs_width - 2.0 * scale * girths.sum()) / count
-  highest_floor = 2.0 * scale * girths[0] + 76.0
+  highest_floor = 2.0 * scale * girths[0] + 88.0
   drop = (lowest_floor - highest_floor) / max(count - 1.0, 1.0)
 
   var steps = List<Step>(), left = left_margin
