@@ -15,6 +15,8 @@
   --muted: light-dark(#eee2c8, #2e211a);
   --border: light-dark(#d9c7a3, #43322779);
   --foreground: light-dark(#2e1c12, #f3e7d1);
+  --candle: light-dark(#7d2230, #f0c674);
+  --laurel: light-dark(#456b1f, #b3d47c);
   --muted-foreground: light-dark(#66513c, #c0ab8e);
 }
 
@@ -57,3 +59,7 @@ body { font-variant-numeric: lining-nums }
 }
 .paper h2 { font-size: 1.5rem; font-style: italic; font-weight: 400 }
 .desk > .paper { position: sticky; top: 14px }
+
+.panel { display: grid; grid-template-columns: minmax(0, 1fr); gap: 8px; padding: 12px 16px; border: 1px solid var(--border); border-radius: 14px; background: var(--card) }
+.panel > header { display: flex; flex-wrap: wrap; align-items: baseline; gap: 0 14px }
+.panel h2 { font-size: 1.15rem; font-style: italic; font-weight: 400; color: var(--candle) }

@@ -2,13 +2,17 @@ import widgets/tooltips
 import ./game
 import ./views/daybook { Daybook }
 import ./views/masthead { Masthead }
+import ./views/outlook { Outlook }
 import ./views/stairs { Stairs }
 
 view Page() {
   <div class="page dark">
     <Masthead/>
     <main class="desk">
-      <div class="cellar-side"><Stairs/></div>
+      <div class="cellar-side">
+        <Stairs/>
+        if game.house.stage is :working { <Outlook/> }
+      </div>
       if game.house.stage is :working { <Daybook/> }
     </main>
     <tooltips.Tooltips/>
