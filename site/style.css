@@ -39,7 +39,7 @@ body { font-variant-numeric: lining-nums }
 
 .page { max-width: 1400px; margin-inline: auto; padding: 14px 24px 56px }
 .desk { display: grid; grid-template-columns: minmax(0, 1fr) 370px; gap: 18px; align-items: start }
-.cellar-side { display: grid; grid-template-columns: minmax(0, 1fr); gap: 18px }
+.cellar-side { display: grid; grid-template-columns: minmax(0, 1fr); gap: 10px }
 
 .paper {
   --primary: #7d2230;

@@ -1,6 +1,7 @@
 import widgets/tooltips
 import ./game
 import ./views/daybook { Daybook }
+import ./views/hope_cards { HopeCards }
 import ./views/masthead { Masthead }
 import ./views/outlook { Outlook }
 import ./views/stairs { Stairs }
@@ -10,6 +11,7 @@ view Page() {
     <Masthead/>
     <main class="desk">
       <div class="cellar-side">
+        <HopeCards/>
         <Stairs/>
         if game.house.stage is :working { <Outlook/> }
       </div>

@@ -1,0 +1,103 @@
+// The five laurels that the present keeper can earn, in the order in which they come.
+import icons { Icon }
+import ../game
+import ../rules/calendar { Year }
+import ../rules/hopes { Order, Wish }
+import ../rules/legacy
+import ./words
+
+type Standing = ahead | open | met | missed
+
+fn standing_of(from: Year, is_met: Bool, now: Year) -> Standing {
+  if is_met {
+    :met
+  } else if now < from {
+    :ahead
+  } else if hopes.is_open(from, now) {
+    :open
+  } else {
+    :missed
+  }
+}
+
+fn years_from(from: Year) -> Text { "{from}–{hopes.last_chance(from)}" }
+
+pub view HopeCards() {
+  live orders = hopes.orders_for(game.house.keeper)
+  live wishes = hopes.wishes_for(game.house.keeper)
+
+  <ul class="hopes" aria-label="{game.house.keeper.title}'s hopes" tabindex="-1">
+    for i, order in @orders key i {
+      <OrderCard order={order}/>
+      <WishCard wish={@wishes[i]}/>
+    }
+    <HeirCard/>
+  </ul>
+}
+
+view OrderCard(order: Order) {
+  live standing = standing_of(order.year, game.house.has_filled(order), game.house.year())
+
+  <Card standing={@standing} when={years_from(order.year)} title={order.buyer}>
+    if @standing is :open and game.outcome.entry.filled.has(order) {
+      <span class="success">"This plan fills the order, for {words.lire(order.bonus)} extra."</span>
+    } else {
+      "{order.bottles} bottles, {order.seal.title} or better"
+      if order.wood is some(wood) { ", {hopes.time_in_wood / 10} years in {wood.name}" }
+      ". {words.signed_lire(order.bonus)}"
+    }
+  </Card>
+}
+
+view WishCard(wish: Wish) {
+  live standing = standing_of(wish.year, game.house.granted.has(wish), game.house.year())
+
+  <Card standing={@standing} when={years_from(wish.year)} title={wish.title}>
+    match @standing {
+      :ahead => "Have {words.lire(wish.cost)} put by."
+      :open => {
+        <button
+          class="primary small"
+          disabled={not game.house.allows(:grant(wish))}
+          on.click={game.play(:grant(wish))}
+        >
+          "Pay {words.lire(wish.cost)}"
+        </button>
+      }
+      :met => "{wish.memory}"
+      :missed => "The family went without."
+    }
+  </Card>
+}
+
+view HeirCard() {
+  live keeper = game.house.keeper
+  live standing = match game.house.legacies.get(Int(@keeper)) {
+    none => Standing.ahead
+    some(left) => if left.is_well_kept() { Standing.met } else { Standing.missed }
+  }
+
+  <Card
+    standing={@standing}
+    when="By {@keeper.last_year() + 1}"
+    title="A cellar for {@keeper.heirs_name()}"
+  >
+    "Oldest cask at {@keeper.aim / 10}, cellar {legacy.least_percent_full}% full, and no debt."
+  </Card>
+}
+
+view Card(standing: Standing, when: Str, title: Str, children: view()) {
+  <li class="hope {standing.name}">
+    <span class="when">
+      {when}
+      match standing {
+        :ahead => {}
+        :open => <b>"Now"</b>
+        :met => <b><Icon name={icons.leaf}/>"Laurel"</b>
+        :missed => <b>"Missed"</b>
+      }
+    </span>
+    <strong>{title}</strong>
+    <p>children()</p>
+  </li>
+}

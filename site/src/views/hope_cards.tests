@@ -1,0 +1,28 @@
+import test_tabs { css }
+import ./games
+
+with test_tabs
+
+test "an order's card says when the plan fills it, and the bonus is paid once" {
+  tab = games.open_in(1903)
+  expect tab.texts(css(".hope.open p")) == ["70 bottles, Red seal or better. +₤500"]
+  tab.type("Bottles from the oldest cask", "70")
+  expect tab.texts(css(".hope.open p")) == ["This plan fills the order, for ₤500 extra."]
+  expect tab.texts(css(".reckoning dd"))[..2] == ["+₤1,400", "+₤500"]
+  tab.click("Work the year")
+  expect tab.texts(css(".hope.met strong")) == ["The Two Mules inn"]
+  expect tab.texts(css(".laurels")) == ["1 of 25"]
+  expect not tab.texts(css(".reckoning dd")).has("+₤500")
+}
+
+test "a wish is paid for once, even by a double click" {
+  tab = games.open_in(1907)
+  expect tab.texts(css(".hope.missed strong")) == ["The Two Mules inn"]
+
+  // Six years of 600 lire, less grapes in three fair years, two golden ones and one of hail.
+  purse = 600 + 6 * 600 - 3 * 248 - 2 * 214 - 338
+  expect tab.texts(css(".purse")) == [words.lire(purse)]
+  tab.double_click("Pay ₤800")
+  expect tab.texts(css(".purse")) == [words.lire(purse - 800)]
+  expect tab.texts(css(".hope.met p")) == ["The children slept dry."]
+}
