@@ -63,3 +63,10 @@ body { font-variant-numeric: lining-nums }
 .panel { display: grid; grid-template-columns: minmax(0, 1fr); gap: 8px; padding: 12px 16px; border: 1px solid var(--border); border-radius: 14px; background: var(--card) }
 .panel > header { display: flex; flex-wrap: wrap; align-items: baseline; gap: 0 14px }
 .panel h2 { font-size: 1.15rem; font-style: italic; font-weight: 400; color: var(--candle) }
+
+dialog.paper { width: min(820px, 100vw - 16px); max-width: none; padding: 20px clamp(14px, 3vw, 28px) }
+dialog.paper > * { margin-block: 0 }
+dialog::backdrop { background: #0b0605b8 }
+.paper > footer { display: flex; flex-wrap: wrap; align-items: center; justify-content: end; gap: 10px }
+
+.choices { display: grid; grid-template-columns: repeat(auto-fit, minmax(var(--choice-width, 70px), 1fr)); gap: 6px; margin: 0; padding: 0; border: 0 }

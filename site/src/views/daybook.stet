@@ -4,6 +4,7 @@ import ../rules/cask { ml_per_liter }
 import ../rules/grapes { Vineyard }
 import ../rules/lull
 import ../rules/season { Plan, Tap, bottles_in, to_the_brim }
+import ./choice { Choice }
 import ./reckoning { Reckoning }
 import ./words
 
@@ -66,24 +67,22 @@ view YoungerCask() {
 view Grapes() {
   live weather = game.house.weather()
 
-  <fieldset class="grapes">
+  <fieldset class="choices grapes">
     <legend>"Grapes. "<em class.danger={@weather is :hail}>{@weather.report}</em></legend>
     for vineyard in Vineyard.all {
       stars = vineyard.stars_after(@weather)
-      <label>
-        <input
-          type="radio"
-          name="grapes"
-          value={vineyard.name}
-          checked={game.plan.grapes == vineyard}
-          on.change={game.revise(Plan { ..game.plan, grapes: vineyard })}
-        />
+      <Choice
+        group="grapes"
+        value={vineyard.name}
+        is_chosen={game.plan.grapes == vineyard}
+        on.choose={game.revise(Plan { ..game.plan, grapes: vineyard })}
+      >
         <span>{vineyard.title}</span>
         <span class="stars" role="img" aria-label={stars.with_noun("star")}>
           "{"★".repeat(stars)}{"☆".repeat(5 - stars)}"
         </span>
         <small>"{words.lire(vineyard.price_after(@weather))} a liter"</small>
-      </label>
+      </Choice>
     }
   </fieldset>
 }

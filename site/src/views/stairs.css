@@ -1,4 +1,4 @@
-.stairs { border: 1px solid var(--border); border-radius: 14px; overflow: hidden; background: var(--card) }
+.stairs { position: relative; border: 1px solid var(--border); border-radius: 14px; overflow: hidden; background: var(--card) }
 svg { display: block; width: 100%; height: auto }
 text { text-anchor: middle }
 
@@ -7,6 +7,12 @@ text { text-anchor: middle }
 .score text { fill: var(--on-seal); font-size: 17px; font-weight: 700 }
 .wood { fill: #f5e9d2; font-size: 15px }
 .detail { fill: #d3c0a2; font-size: 13px }
+
+.under-stairs { display: flex; flex-wrap: wrap; align-items: center; gap: 8px; padding: 14px }
+
+@media (min-width: 1240px) {
+  .under-stairs { position: absolute; bottom: 0 }
+}
 
 /* On a phone the picture is too small for fine print, so only the scores are kept. */
 @media (max-width: 640px) {

@@ -5,6 +5,7 @@ import ../rules/cask { Cask }
 import ../rules/grading { Tasting }
 import ./barrel { Barrel, BarrelDefs }
 import ./bottle { BottleDefs }
+import ./cooper { CooperButton }
 import ./pours { Pours }
 import ./room { Room }
 import ./steps { Step, scene_height, scene_width, steps_for }
@@ -39,6 +40,7 @@ pub view Stairs() {
         <Pours stock={@stock} pours={@stock.rehearse(game.plan)} current={none} places={@places}/>
       }
     </svg>
+    <div class="under-stairs"><CooperButton/></div>
   </section>
 }
 

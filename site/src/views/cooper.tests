@@ -1,0 +1,39 @@
+import test_tabs { css, open_tab }
+import ./games
+
+with test_tabs
+
+test "a cask is bought at its price, stands where the cooper said, and does what he forecast" {
+  tab = open_tab("/")
+  tab.click("Buy a cask")
+  tab.click(css("input[value='25']"))
+  expect tab.has_text(css(".placing"), "below the 40 L chestnut")
+  promises = tab.texts(css("dialog .legend li"))
+  expect promises[1] == "Without it, 54.6"
+  tab.click("Buy for ₤405")
+  expect tab.texts(css(".plaque .wood")) == ["Oak", "Chestnut", "Cherry", "Chestnut", "Mulberry"]
+  expect tab.texts(css(".purse")) == ["₤195"]
+  expect tab.has_text(css(".outlook p"), promises[0].replace("With it, the oldest cask ", ""))
+}
+
+test "a cask that costs too much can't be bought, and leaving costs nothing" {
+  tab = open_tab("/")
+  tab.click("Buy a cask")
+  tab.click(css("input[value=juniper]"))
+  expect tab.is_disabled("Buy for ₤1,050") and tab.is_visible("You are ₤450 short.")
+  tab.press("escape")
+  expect tab.count(css("dialog")) == 0 and tab.texts(css(".purse")) == ["₤600"]
+}
+
+test "a new cask keeps the planned draw, but takes out a tap whose cask may have moved" {
+  tab = open_tab("/")
+  tab.type("Bottles from the oldest cask", "12")
+  tab.type("Tap a younger cask", "Also tap the 25 L chestnut (Kitchen)")
+  tab.click("Buy a cask")
+  tab.click("Buy for ₤315")
+  expect tab.texts(css(".reckoning dt"))[..2] == ["12 Red seal at ₤20", "Grapes"]
+}
+
+test "the cooper has nothing for full stairs" {
+  expect games.open_careful_game(1970).is_disabled("The stairs are full")
+}
