@@ -39,7 +39,8 @@ body { font-variant-numeric: lining-nums }
 
 .page { max-width: 1400px; margin-inline: auto; padding: 14px 24px 56px }
 .desk { display: grid; grid-template-columns: minmax(0, 1fr) 370px; gap: 18px; align-items: start }
-.cellar-side { display: grid; grid-template-columns: minmax(0, 1fr); gap: 10px }
+.paper-side { position: sticky; top: 10px }
+.cellar-side, .paper-side { display: grid; grid-template-columns: minmax(0, 1fr); gap: 10px }
 
 .paper {
   --primary: #7d2230;
@@ -58,7 +59,6 @@ body { font-variant-numeric: lining-nums }
   box-shadow: inset 0 0 50px #b0823a30;
 }
 .paper h2 { font-size: 1.5rem; font-style: italic; font-weight: 400 }
-.desk > .paper { position: sticky; top: 14px }
 
 .panel { display: grid; grid-template-columns: minmax(0, 1fr); gap: 8px; padding: 12px 16px; border: 1px solid var(--border); border-radius: 14px; background: var(--card) }
 .panel > header { display: flex; flex-wrap: wrap; align-items: baseline; gap: 0 14px }

@@ -2,6 +2,7 @@ import widgets/tooltips
 import ./game
 import ./views/daybook { Daybook }
 import ./views/hope_cards { HopeCards }
+import ./views/market { Market }
 import ./views/masthead { Masthead }
 import ./views/outlook { Outlook }
 import ./views/stairs { Stairs }
@@ -15,7 +16,7 @@ view Page() {
         <Stairs/>
         if game.house.stage is :working { <Outlook/> }
       </div>
-      if game.house.stage is :working { <Daybook/> }
+      if game.house.stage is :working { <div class="paper-side"><Daybook/><Market/></div> }
     </main>
     <tooltips.Tooltips/>
   </div>

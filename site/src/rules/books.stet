@@ -1,6 +1,6 @@
 // One year's page in the family's account book.
 import ./calendar { Year }
-import ./grading { Stars, Tasting }
+import ./grading { Seal, Stars, Tasting }
 import ./hopes { Order }
 import ./season { bottle_ml }
 import ./vinegar { Ml, Vinegar }
@@ -18,7 +18,11 @@ pub fn sell(contents: Vinegar, stars: [Stars]) -> Sale {
 
 pub fn Sale.bottles(self) -> Int { @contents.volume() / bottle_ml }
 
-pub fn Sale.price(self) -> Lire { @tasting.seal().price * calendar.era_of(@year).prices / 100 }
+pub fn bottle_price(seal: Seal, year: Year) -> Lire {
+  seal.price * calendar.era_of(year).prices / 100
+}
+
+pub fn Sale.price(self) -> Lire { bottle_price(@tasting.seal(), @year) }
 
 pub fn Sale.takings(self) -> Lire { @bottles() * @price() }
 

@@ -37,17 +37,17 @@ pub fn Order.is_filled_by(self, sales: [Sale]) -> Bool {
   sales.sum(sale => if @accepts(sale) { sale.bottles() } else { 0 }) >= @bottles
 }
 
-pub table Wish | year: Year | title: Str                       | cost: Lire | memory: Str {
-  roof         | 1907       | "A roof that doesn't leak"       | 800        | "The children slept dry."
-  parcels      | 1916       | "Parcels for a son at the front" | 1000       | "Tullio came home, thin but whole."
-  wedding      | 1927       | "A wedding for Ada"              | 2000       | "The whole valley danced at Ada's wedding."
-  farm         | 1932       | "Saving a brother's farm"        | 3000       | "Beppe kept his fields."
-  hiding       | 1944       | "Hiding the Finzi family"        | 3000       | "Four people lived a winter behind the casks."
-  university   | 1951       | "University for Nives"           | 5000       | "Nives became the valley's first woman doctor."
-  seaside      | 1967       | "A cottage by the sea"           | 9000       | "Marisa grew old within sight of the sea."
-  surgeon      | 1977       | "A surgeon for Lucia"            | 11_000     | "Lucia lived to spoil her grandchildren."
-  violin       | 1989       | "A Cremona violin for Teo"       | 18_000     | "Teo played at La Scala."
-  vineyard     | 1998       | "Buying the old vines"           | 32_000     | "The family picked its own grapes at last."
+pub table Wish | year: Year | title: Str                 | cost: Lire | memory: Str {
+  roof         | 1907       | "A roof that doesn't leak" | 800        | "The children slept dry."
+  parcels      | 1916       | "Parcels for the front"    | 1000       | "Tullio came home, thin but whole."
+  wedding      | 1927       | "A wedding for Ada"        | 2000       | "The whole valley danced at Ada's wedding."
+  farm         | 1932       | "Saving a brother's farm"  | 3000       | "Beppe kept his fields."
+  hiding       | 1944       | "Hiding the Finzi family"  | 3000       | "Four people lived a winter behind the casks."
+  university   | 1951       | "University for Nives"     | 5000       | "Nives became the valley's first woman doctor."
+  seaside      | 1967       | "A cottage by the sea"     | 9000       | "Marisa grew old within sight of the sea."
+  surgeon      | 1977       | "A surgeon for Lucia"      | 11_000     | "Lucia lived to spoil her grandchildren."
+  violin       | 1989       | "A Cremona violin for Teo" | 18_000     | "Teo played at La Scala."
+  vineyard     | 1998       | "Buying the old vines"     | 32_000     | "The family picked its own grapes at last."
 }
 
 pub Wish is Json

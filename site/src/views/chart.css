@@ -6,7 +6,6 @@ text { fill: var(--muted-foreground); font-size: 13px }
 .band rect { fill: var(--seal); opacity: 0.2 }
 .band text { fill: color-mix(in oklab, var(--seal) 45%, var(--foreground)) }
 .aim path { fill: var(--laurel) }
-.aim text { fill: var(--laurel); text-anchor: end }
 
 .line { fill: none; stroke: var(--ink); stroke-width: 2.5; stroke-linejoin: round; stroke-linecap: round }
 .past { --ink: var(--foreground) }
@@ -17,3 +16,4 @@ text { fill: var(--muted-foreground); font-size: 13px }
 .legend { display: flex; flex-wrap: wrap; gap: 0 20px; margin: 0; padding: 0; font-size: 0.85rem; list-style: none }
 .legend li { display: flex; align-items: center; gap: 6px; margin: 0; color: var(--muted-foreground) }
 .legend li::before { content: ""; width: 22px; border-top: 2.5px var(--dashes, solid) var(--ink) }
+.legend .goal::before { width: 8px; height: 8px; border: 0; background: var(--laurel); rotate: 45deg }

@@ -57,6 +57,10 @@ pub view Chart(lines: List<Line>, aims: List<Aim>, width: Int) {
     }
   }
 
+  <ul class="legend">
+    for line in lines { <li class="{line.stroke.name}">{line.label}</li> }
+    for aim in aims { <li class="goal">{aim.label}</li> }
+  </ul>
   <svg
     viewBox="0 0 {@scale.width} {height}"
     role="img"
@@ -73,13 +77,9 @@ pub view Chart(lines: List<Line>, aims: List<Aim>, width: Int) {
         transform="translate({@scale.x(aim.year).round()} {@scale.y(aim.score).round()})"
       >
         <path d="M0-6L6 0L0 6L-6 0Z"/>
-        <text x="-10" y="4">{aim.label}</text>
       </g>
     }
   </svg>
-  <ul class="legend">
-    for line in lines { <li class="{line.stroke.name}">{line.label}</li> }
-  </ul>
 }
 
 view Bands(scale: Scale) {

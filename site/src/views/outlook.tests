@@ -7,11 +7,11 @@ const draw = "Bottles from the oldest cask"
 test "the long view says where each draw leads" {
   tab = open_tab("/")
   expect tab.has_text(css(".outlook p"), "keeps its grade, and scores 54.6 in 1941.")
-  expect tab.texts(css(".legend li")) == ["Keeping to this plan"]
+  expect tab.texts(css(".legend li")) == ["Keeping to this plan", "Elvira's aim"]
   tab.type(draw, "100")
   expect tab.has_text(css(".outlook p"), "sinks to Kitchen in 1904, and scores 39.2 in 1941.")
   expect tab.texts(css(".legend li"))
-    == ["Keeping to this plan", "Just this once", "Keeping to last year's"]
+    == ["Keeping to this plan", "Just this once", "Keeping to last year's", "Elvira's aim"]
   tab.type(draw, "0")
   expect tab.has_text(css(".outlook p"), "rises to Silver seal in 1909, and scores 80.7 in 1941.")
 }
