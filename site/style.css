@@ -58,11 +58,11 @@ body { font-variant-numeric: lining-nums }
   accent-color: var(--primary);
   box-shadow: inset 0 0 50px #b0823a30;
 }
-.paper h2 { font-size: 1.5rem; font-style: italic; font-weight: 400 }
+.paper h2 { font-size: 1.5rem; font-style: italic; font-weight: 400; outline: 0 }
 
 .panel { display: grid; grid-template-columns: minmax(0, 1fr); gap: 8px; padding: 12px 16px; border: 1px solid var(--border); border-radius: 14px; background: var(--card) }
 .panel > header { display: flex; flex-wrap: wrap; align-items: baseline; gap: 0 14px }
-.panel h2 { font-size: 1.15rem; font-style: italic; font-weight: 400; color: var(--candle) }
+.panel > header h2 { font-size: 1.15rem; font-style: italic; font-weight: 400; color: var(--candle) }
 
 dialog.paper { width: min(820px, 100vw - 16px); max-width: none; padding: 20px clamp(14px, 3vw, 28px) }
 dialog.paper > * { margin-block: 0 }

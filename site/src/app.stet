@@ -1,5 +1,6 @@
 import widgets/tooltips
 import ./game
+import ./views/archive { Archive }
 import ./views/daybook { Daybook }
 import ./views/hope_cards { HopeCards }
 import ./views/market { Market }
@@ -15,6 +16,7 @@ view Page() {
         <HopeCards/>
         <Stairs/>
         if game.house.stage is :working { <Outlook/> }
+        <Archive/>
       </div>
       if game.house.stage is :working { <div class="paper-side"><Daybook/><Market/></div> }
     </main>

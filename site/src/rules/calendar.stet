@@ -7,6 +7,8 @@ pub const first_year = 1901
 
 pub fn year_of(harvest: Harvest) -> Year { founding_year + harvest }
 
+pub fn harvest_of(year: Year) -> Harvest { year - founding_year }
+
 // `prices` is the percentage of a seal's ordinary price that buyers pay.
 pub table Era  | from: Year | title: Str             | prices: Int {
   belle_epoque | 1901       | "The Belle Époque"     | 100

@@ -1,7 +1,6 @@
 // The oldest cask's score over the years, against the bands of the seals.
 import ../rules/calendar { Year }
 import ../rules/grading { Seal, Tenths }
-import ./words
 
 pub type Stroke = past | planned | once | usual
 
@@ -89,7 +88,7 @@ view Bands(scale: Scale) {
     <g class="band seal-{seal.name}">
       <rect x={left} y={top} width={scale.width - left} height={depth}/>
       if depth >= 17.0 {
-        <text x={left + 7.0} y={top + 13.0}>"{seal.title}, {words.lire(seal.price)}"</text>
+        <text x={left + 7.0} y={top + 13.0}>{seal.title}</text>
       }
     </g>
   }

@@ -2,6 +2,8 @@
 svg { display: block; width: 100%; height: auto }
 text { text-anchor: middle }
 
+.cask { cursor: pointer }
+.cask:hover { filter: brightness(1.15) }
 .tread { fill: #927a5e }
 .score rect { fill: var(--seal); stroke: #0006 }
 .score text { fill: var(--on-seal); font-size: 17px; font-weight: 700 }

@@ -8,10 +8,14 @@ import ./bottle { BottleDefs }
 import ./cooper { CooperButton }
 import ./pours { Pours }
 import ./room { Room }
+import ./sheet { Sheet }
 import ./steps { Step, scene_height, scene_width, steps_for }
+import ./tasting { TastingNotes }
 import ./words
 
 pub view Stairs() {
+  var tasted: Size? = none
+
   // While a year is being shown, the plaques keep the scores that it began with.
   live stock = playback.showing?.start else game.house.stock
   live casks = playback.showing?.cellar().casks else @stock.cellar.casks
@@ -27,7 +31,16 @@ pub view Stairs() {
       }
       for at, cask in @casks key at {
         step = @places[at]
-        <g class="cask">
+        <g
+          class="cask"
+          role="button"
+          tabindex="0"
+          aria-label="Taste cask {at + 1}, the {words.cask_name(cask)}"
+          data-tip="Taste it"
+          on.click={@tasted = at}
+          on.keydown.enter.prevent={@tasted = at}
+          on.keydown.space.prevent={@tasted = at}
+        >
           <g transform="translate({step.x} {step.center_y()}) scale({step.radius / 100.0})">
             <Barrel cask={cask} now={@stock.stars.size}/>
           </g>
@@ -41,7 +54,24 @@ pub view Stairs() {
       }
     </svg>
     <div class="under-stairs"><CooperButton/></div>
+    if @tasted is some(at) { <CaskSheet at={at} on.close={@tasted = none}/> }
   </section>
+}
+
+view CaskSheet(at: Size, on.close) {
+  stock = game.house.stock
+  cask = stock.cellar.casks.get(at) else return
+
+  <Sheet title="The {words.cask_name(cask)}" on.close={on.close()}>
+    if cask.volume() == 0 {
+      <p>"It's new, and nothing has been poured into it yet."</p>
+    } else {
+      <p>
+        "It has {words.ml(cask.spare())} above its tap, and loses {cask.wood.loss}% a year to the air."
+      </p>
+      <TastingNotes contents={cask.contents} tasting={stock.taste(at)} now={stock.stars.size}/>
+    }
+  </Sheet>
 }
 
 view StoneDefs() {

@@ -18,7 +18,18 @@ pub fn signed_lire(amount: Lire) -> Text {
   if amount > 0 { "+{lire(amount)}" } else { lire(amount) }
 }
 
+// A trace is never rounded away to nothing.
+pub fn share(part: Ml, whole: Ml) -> Text {
+  if part * 1000 < whole { "<0.1%" } else { "{tenths((part * 1000 + whole / 2) / whole)}%" }
+}
+
+pub fn listed(items: [Text]) -> Text {
+  if items.size < 2 { return items.join("") }
+  "{items[..items.size - 1].join(", ")} and {items[items.size - 1]}"
+}
+
 pub fn cask_name(cask: Cask) -> Text { "{cask.liters} L {cask.wood.name}" }
 
 expect [0, 49, 50, 11_250].map(liters) == ["0.0 L", "0.0 L", "0.1 L", "11.3 L"]
 expect [-1200, 0, 5].map(signed_lire) == ["−₤1,200", "₤0", "+₤5"]
+expect [1, 3, 2000].map(part => share(part, 3000)) == ["<0.1%", "0.1%", "66.7%"]

@@ -1,0 +1,28 @@
+// The records under the cellar.
+import widgets/tabs
+import ./shelf { Shelf }
+
+table Record | title: Str {
+  shelf      | "The shelf"
+}
+
+pub view Archive() {
+  var shown = Record.shelf
+
+  <section class="panel">
+    <tabs.Tabs
+      id="archive"
+      aria-label="Records"
+      items={Record.all}
+      selected={@shown}
+      on.select={@shown = value}
+    >
+      view label(record) { "{record.title}" }
+    </tabs.Tabs>
+    <tabs.Panel id="archive">
+      match @shown {
+        :shelf => <Shelf/>
+      }
+    </tabs.Panel>
+  </section>
+}

@@ -1,0 +1,40 @@
+import test_tabs { css, open_tab }
+import ../rules/season
+import ./games
+
+with test_tabs
+
+test "tasting a cask gives the three parts of its score" {
+  tab = open_tab("/")
+  tab.press_in("Taste cask 4, the 15 L mulberry", "enter")
+  expect tab.texts(css(".points")) == ["33.6 of 60", "10.9 of 20", "11.1 of 20"]
+  expect tab.texts(css(".verdict > *")) == ["55.6", "Red seal"]
+  expect tab.is_visible("Round and mellow, with vanilla, tannin and fig.")
+  expect tab.is_visible("22 harvests in 13,950 ml")
+  expect tab.is_visible("It has 10,200 ml above its tap, and loses 7% a year to the air.")
+}
+
+test "a bottle on the shelf lists and draws the mixture that its cask had that year" {
+  tab = games.open_in(1904)
+  expect tab.texts(css(".shelf button")) == ["1901", "1902", "1903"]
+  tab.click("Red seal of 1901")
+  expect tab.is_visible("This batch of 45 bottles sold at ₤20 each.")
+  expect tab.is_visible("22 harvests in 4,500 ml")
+
+  in_cask = season.inherited_stock().cellar.casks[3].contents.harvests
+  for harvest, row in tab.texts(css(".shares li")) {
+    percent = row.strip_prefix("{1876 + harvest} ")?.strip_suffix("%")?.to_float()
+      else panic("a row is misspelled")
+    expect (percent - F64(in_cask[harvest]) / 139.5).abs() < 0.08
+  }
+
+  // The oldest layer is drawn last, and a full bottle is 90 deep.
+  depth = tab.attribute(css(".held-up .layer:last-of-type"), "height")?.to_float() else 0.0
+  expect (depth - F64(in_cask[0]) * 90.0 / 13_950.0).abs() < 0.02
+}
+
+test "a new cask at the top has nothing to taste" {
+  tab = games.open_after([:buy_cask(:chestnut, 100)])
+  tab.click("Taste cask 1, the 100 L chestnut")
+  expect tab.is_visible("It's new, and nothing has been poured into it yet.")
+}
