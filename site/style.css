@@ -16,6 +16,7 @@
   --border: light-dark(#d9c7a3, #43322779);
   --foreground: light-dark(#2e1c12, #f3e7d1);
   --candle: light-dark(#7d2230, #f0c674);
+  --followed: light-dark(#0c9c8a, #4fe3d0);
   --laurel: light-dark(#456b1f, #b3d47c);
   --muted-foreground: light-dark(#66513c, #c0ab8e);
 }

@@ -1,9 +1,11 @@
 // The records under the cellar.
 import widgets/tabs
+import ./ledger { Ledger }
 import ./shelf { Shelf }
 
 table Record | title: Str {
   shelf      | "The shelf"
+  ledger     | "The harvest ledger"
 }
 
 pub view Archive() {
@@ -22,6 +24,7 @@ pub view Archive() {
     <tabs.Panel id="archive">
       match @shown {
         :shelf => <Shelf/>
+        :ledger => <Ledger/>
       }
     </tabs.Panel>
   </section>

@@ -79,7 +79,7 @@ view Grapes() {
       >
         <span>{vineyard.title}</span>
         <span class="stars" role="img" aria-label={stars.with_noun("star")}>
-          "{"★".repeat(stars)}{"☆".repeat(5 - stars)}"
+          {words.stars(stars)}
         </span>
         <small>"{words.lire(vineyard.price_after(@weather))} a liter"</small>
       </Choice>

@@ -8,7 +8,7 @@ text { text-anchor: middle }
 .score rect { fill: var(--seal); stroke: #0006 }
 .score text { fill: var(--on-seal); font-size: 17px; font-weight: 700 }
 .wood { fill: #f5e9d2; font-size: 15px }
-.detail { fill: #d3c0a2; font-size: 13px }
+.detail, .age-key { fill: #d3c0a2; font-size: 13px }
 
 .under-stairs { display: flex; flex-wrap: wrap; align-items: center; gap: 8px; padding: 14px }
 
@@ -18,6 +18,6 @@ text { text-anchor: middle }
 
 /* On a phone the picture is too small for fine print, so only the scores are kept. */
 @media (max-width: 640px) {
-  .wood, .detail { display: none }
+  .wood, .detail, .age-key { display: none }
   .score { scale: 1.5 }
 }

@@ -6,6 +6,8 @@ import ../rules/grading { Tasting }
 import ./barrel { Barrel, BarrelDefs }
 import ./bottle { BottleDefs }
 import ./cooper { CooperButton }
+import ./layers
+import ./ledger { Follower }
 import ./pours { Pours }
 import ./room { Room }
 import ./sheet { Sheet }
@@ -25,6 +27,7 @@ pub view Stairs() {
     <svg viewBox="0 0 {scene_width} {scene_height}">
       <defs><BarrelDefs/><BottleDefs/><StoneDefs/></defs>
       <Room weather={game.house.weather()}/>
+      <AgeKey/>
       <Stone right={scene_width} floor={440.0}/>
       for at, step in @places.reversed() key at {
         <Stone right={step.x + step.width / 2.0} floor={step.floor}/>
@@ -53,7 +56,7 @@ pub view Stairs() {
         <Pours stock={@stock} pours={@stock.rehearse(game.plan)} current={none} places={@places}/>
       }
     </svg>
-    <div class="under-stairs"><CooperButton/></div>
+    <div class="under-stairs"><CooperButton/><Follower/></div>
     if @tasted is some(at) { <CaskSheet at={at} on.close={@tasted = none}/> }
   </section>
 }
@@ -72,6 +75,23 @@ view CaskSheet(at: Size, on.close) {
       <TastingNotes contents={cask.contents} tasting={stock.taste(at)} now={stock.stars.size}/>
     }
   </Sheet>
+}
+
+view AgeKey() {
+  <g class="age-key" transform="translate(560 34)">
+    <text x="102" y="-8">"Each layer is one harvest"</text>
+    for age in 0..=50 {
+      shade = layers.color_of(0, age)
+      <rect
+        x={age * 4}
+        width="4.5"
+        height="8"
+        fill="hsl({shade.hue} {shade.saturation}% {shade.lightness}%)"
+      />
+    }
+    <text x="-16" y="8">"new"</text>
+    <text x="234" y="8">"50 years"</text>
+  </g>
 }
 
 view StoneDefs() {

@@ -23,6 +23,8 @@ pub fn share(part: Ml, whole: Ml) -> Text {
   if part * 1000 < whole { "<0.1%" } else { "{tenths((part * 1000 + whole / 2) / whole)}%" }
 }
 
+pub fn stars(count: Int) -> Text { "★".repeat(count) + "☆".repeat(5 - count) }
+
 pub fn listed(items: [Text]) -> Text {
   if items.size < 2 { return items.join("") }
   "{items[..items.size - 1].join(", ")} and {items[items.size - 1]}"
