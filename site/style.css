@@ -38,10 +38,13 @@ body { font-variant-numeric: lining-nums }
 .seal-gold { --seal: #eab935; --on-seal: #2d1f00 }
 .seal-heirloom { --seal: #8553c2; --on-seal: #fff }
 
-.page { max-width: 1400px; margin-inline: auto; padding: 14px 24px 56px }
-.desk { display: grid; grid-template-columns: minmax(0, 1fr) 370px; gap: 18px; align-items: start }
-.paper-side { position: sticky; top: 10px }
-.cellar-side, .paper-side { display: grid; grid-template-columns: minmax(0, 1fr); gap: 10px }
+.page { max-width: 1400px; margin-inline: auto; padding: 14px clamp(10px, 2vw, 24px) 56px }
+.desk, .cellar-side, .paper-side { display: grid; grid-template-columns: minmax(0, 1fr); gap: 10px }
+
+@media (min-width: 1000px) {
+  .desk { grid-template: auto 1fr / minmax(0, 1fr) 370px; column-gap: 18px; align-items: start }
+  .paper-side { position: sticky; top: 10px; grid-row: span 2 }
+}
 
 .paper {
   --primary: #7d2230;

@@ -1,7 +1,9 @@
+import widgets/dialog
 import widgets/tooltips
 import ./game
 import ./views/archive { Archive }
 import ./views/daybook { Daybook }
+import ./views/farewell { Ending, Handover, Ruin }
 import ./views/hope_cards { HopeCards }
 import ./views/market { Market }
 import ./views/masthead { Masthead }
@@ -16,10 +18,18 @@ view Page() {
         <HopeCards/>
         <Stairs/>
         if game.house.stage is :working { <Outlook/> }
-        <Archive/>
       </div>
-      if game.house.stage is :working { <div class="paper-side"><Daybook/><Market/></div> }
+      <div class="paper-side">
+        match game.house.stage {
+          :working => { <Daybook/><Market/> }
+          :handing_over => <Handover/>
+          :finished => <Ending/>
+          :ruined => <Ruin/>
+        }
+      </div>
+      <Archive/>
     </main>
+    <dialog.ConfirmDialog/>
     <tooltips.Tooltips/>
   </div>
 }

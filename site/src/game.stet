@@ -47,6 +47,11 @@ pub fn undo() {
   save(moves)
 }
 
+pub fn begin_again() {
+  start_afresh()
+  @slot.set(Saved { seed: Random.below(1_000_000) })
+}
+
 // If another tab has just moved, this one's choice was about a house that has gone, so it's
 // dropped.
 fn save(moves: List<Move>) {

@@ -1,11 +1,13 @@
 // The records under the cellar.
 import widgets/tabs
+import ./chronicle { Chronicle }
 import ./ledger { Ledger }
 import ./shelf { Shelf }
 
 table Record | title: Str {
   shelf      | "The shelf"
-  ledger     | "The harvest ledger"
+  ledger     | "The ledger"
+  chronicle  | "The family"
 }
 
 pub view Archive() {
@@ -25,6 +27,7 @@ pub view Archive() {
       match @shown {
         :shelf => <Shelf/>
         :ledger => <Ledger/>
+        :chronicle => <Chronicle/>
       }
     </tabs.Panel>
   </section>

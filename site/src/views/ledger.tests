@@ -7,7 +7,7 @@ fn number_in(text: Str) -> Int { text.replace(",", "").to_int() else panic("not 
 
 test "the ledger's newest harvest has lost oak's three percent, and every row adds up" {
   tab = games.open_in(1902)
-  tab.click("The harvest ledger")
+  tab.click("The ledger")
   cells = tab.texts(css("tbody tr > *"))
   expect cells[..6] == ["1901", "★★★☆☆", "11,250", "10,913", "0", "337"]
   expect cells.size == 25 * 6

@@ -2,6 +2,7 @@ import icons { Icon }
 import ../game
 import ../rules/calendar
 import ../rules/legacy
+import ./farewell
 import ./words
 
 pub view Masthead() {
@@ -28,6 +29,9 @@ pub view Masthead() {
     <div class="tools">
       <button class="ghost" disabled={not game.can_undo} on.click={game.undo()}>
         <Icon name={icons.undo_2}/>"Undo"
+      </button>
+      <button class="ghost" on.click={farewell.start_over()}>
+        <Icon name={icons.sprout}/>"New game"
       </button>
     </div>
   </header>

@@ -1,0 +1,1 @@
+svg { flex: none; width: 76px; height: auto }

@@ -1,0 +1,59 @@
+import test_tabs { css, open_tab }
+import ./games
+
+with test_tabs
+
+test "the heir gets the very cellar that was left, and can't undo what led to it" {
+  tab = games.open_in(1921)
+  expect tab.is_visible("Elvira the Caretaker") and tab.count(css(".earned")) == 0
+  score = tab.texts(css(".plaque .score"))[3]
+  expect tab.has_text(
+    css(".deeds"),
+    "at 55.6 points, sold 900 bottles, and left it at {score}, with the cellar 95% full",
+  )
+  expect tab.count(css(".hope.missed")) == 5
+  left = (tab.texts(css(".plaque")), tab.texts(css(".purse")))
+
+  tab.click("Give Tullio the keys")
+  tab.press("escape")
+  expect tab.texts(css(".keeper")) == ["Elvira"] and not tab.is_disabled("Undo")
+
+  tab.click("Give Tullio the keys")
+  tab.click("Hand it on")
+  expect tab.texts(css(".keeper")) == ["Tullio"] and tab.is_disabled("Undo")
+  expect (tab.texts(css(".plaque")), tab.texts(css(".purse"))) == left
+  expect tab.texts(css(".reckoning dd"))[2] == "−₤500"
+}
+
+test "the bank warns before it sells the house, and the last move can be taken back" {
+  tab = open_tab("/")
+  tab.type("Bottles from the oldest cask", "0")
+  for _ in 0..4 { tab.click("Work the year") }
+  expect tab.is_visible("That is past the bank's limit of ₤1,800. It will sell the house.")
+  tab.click("Work the year")
+  expect tab.is_visible("The bank sells the house") and tab.is_disabled("Buy a cask")
+  tab.click("Take back the last move")
+  tab.type("Bottles from the oldest cask", "45")
+  expect tab.is_visible("The bank lends up to ₤1,800, at 8% a year.")
+}
+
+test "a century ends with a verdict and five portraits, and another can begin" {
+  tab = games.open_careful_game(2001)
+  expect tab.has_text(css(".judgment"), "18 of 25 laurels. A great house.")
+  tab.click("The family")
+  expect tab.texts(css(".chronicle h3"))[..3]
+    == ["Elvira the Magnificent", "Tullio the Patient", "Marisa the Austere"]
+  expect tab.count(css(".chronicle h3")) == 5 and tab.count(css(".chronicle .earned")) == 18
+
+  tab.click("Begin another century")
+  tab.click("Begin again")
+  tab.reload()
+  expect tab.texts(css(".masthead dd")) == ["1901", "Elvira", "₤600", "0 of 25"]
+}
+
+test "thinking better of a new game keeps the old one" {
+  tab = games.open_in(1905)
+  tab.click("New game")
+  tab.click("Cancel")
+  expect tab.texts(css(".year")) == ["1905"]
+}
