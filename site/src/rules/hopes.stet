@@ -52,16 +52,26 @@ pub table Wish | year: Year | title: Str                 | cost: Lire | memory: 
 
 pub Wish is Json
 
-pub fn orders_for(keeper: Keeper) -> List<Order> {
-  Order.all.filter(order => keeper.keeps(order.year))
+pub type Hope = order(Order) | wish(Wish)
+
+pub fn Hope.year(self) -> Year {
+  match self {
+    :order(order) => order.year
+    :wish(wish) => wish.year
+  }
 }
 
-pub fn wishes_for(keeper: Keeper) -> List<Wish> { Wish.all.filter(wish => keeper.keeps(wish.year)) }
+pub fn hopes_for(keeper: Keeper) -> List<Hope> {
+  all = Order.all.map(order => Hope.order(order)) + Wish.all.map(wish => Hope.wish(wish))
+  all.filter(hope => keeper.keeps(hope.year())).sorted_by(hope => hope.year())
+}
+
+expect hopes_for(:tullio).map(hope => hope.year()) == [1924, 1927, 1932, 1935]
 
 test "each keeper has two orders and two wishes, and time to meet them" {
   for keeper in Keeper.all {
-    (orders, wishes) = (orders_for(keeper), wishes_for(keeper))
-    expect orders.size == 2 and orders.all(order => keeper.keeps(last_chance(order.year)))
-    expect wishes.size == 2 and wishes.all(wish => keeper.keeps(last_chance(wish.year)))
+    theirs = hopes_for(keeper)
+    expect theirs.size == 4 and theirs.count(hope => hope is :order(_)) == 2
+    expect theirs.all(hope => keeper.keeps(last_chance(hope.year())))
   }
 }

@@ -23,13 +23,12 @@ fn standing_of(from: Year, is_met: Bool, now: Year) -> Standing {
 fn years_from(from: Year) -> Text { "{from}–{hopes.last_chance(from)}" }
 
 pub view HopeCards() {
-  live orders = hopes.orders_for(game.house.keeper)
-  live wishes = hopes.wishes_for(game.house.keeper)
-
   <ul class="hopes" aria-label="{game.house.keeper.title}'s hopes" tabindex="-1">
-    for i, order in @orders key i {
-      <OrderCard order={order}/>
-      <WishCard wish={@wishes[i]}/>
+    for hope in hopes.hopes_for(game.house.keeper) key hope.year() {
+      match hope {
+        :order(order) => <OrderCard order={order}/>
+        :wish(wish) => <WishCard wish={wish}/>
+      }
     }
     <HeirCard/>
   </ul>
