@@ -1,3 +1,4 @@
+import ../following
 import ../rules/cask { Cask }
 import ../rules/vinegar { Harvest }
 import ./band { Band }
@@ -15,9 +16,14 @@ pub view BarrelDefs() {
   </radialGradient>
 }
 
+fn top_of(layer: layers.Layer, cask: Cask) -> F64 {
+  depth = layers.depth_in_circle(layer.level * F64(cask.volume()) / F64(cask.capacity()))
+  (inner_radius * (1.0 - 2.0 * depth) * 10.0).round() / 10.0
+}
+
 // A cask seen from its end, with the head cut away. It has a radius of 100 around the origin.
 pub view Barrel(cask: Cask, now: Harvest) {
-  fullness = F64(cask.volume()) / F64(cask.capacity())
+  live sheets = layers.layers_of(cask.contents, now)
 
   <g class="barrel wood-{cask.wood.name}">
     <path class="cradle" d="M-84 106 L-70 58 H70 L84 106 Z"/>
@@ -28,14 +34,22 @@ pub view Barrel(cask: Cask, now: Harvest) {
     <circle class="hollow" r={inner_radius}/>
     <g clip-path="url(#barrel-inside)">
       // Each layer is a sheet that slides up and down behind the older ones.
-      for layer in layers.layers_of(cask.contents, now).reversed() {
-        top = inner_radius * (1.0 - 2.0 * layers.depth_in_circle(layer.level * fullness))
+      for layer in @sheets.reversed() {
         <Band
           layer={layer}
           x="-82"
           width="164"
           height="166"
-          style.transform="translateY({(top * 10.0).round() / 10.0}px)"
+          style.transform="translateY({top_of(layer, cask)}px)"
+        />
+      }
+
+      // This line keeps the last few milliliters of a followed harvest in sight.
+      if @sheets.first_where(layer => following.harvest == layer.harvest) is some(followed) {
+        <path
+          class="trace"
+          d="M-82 0H82"
+          style.transform="translateY({min(top_of(followed, cask), 78.0)}px)"
         />
       }
     </g>

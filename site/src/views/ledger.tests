@@ -29,7 +29,7 @@ test "a harvest can be followed down the stairs and into the bottles" {
     tab.click("Work the year")
   }
 
-  expect tab.count(css(".shelf .followed")) == 1
+  expect (tab.count(css(".shelf .followed")), tab.count(css(".trace"))) == (1, 4)
 }
 
 test "undoing the harvest that is being followed stops following it" {

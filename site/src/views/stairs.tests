@@ -42,3 +42,15 @@ test "working again while a year is being shown loses neither year" {
   wait(5s)
   expect tab.count(css(".playing")) == 0 and tab.count(css(".barrel.wood-oak .layer")) == 27
 }
+
+test "a cask is drawn as full as it is, by area" {
+  tab = open_tab("/")
+  tab.type("Tap a younger cask", "Also tap the 60 L oak (Pickling)")
+  tab.type("Bottles from that cask, this year only", "432")
+  tab.click("Work the year")
+  wait(500ms)
+
+  // That leaves a quarter, which fills a circle of radius 82 to 33.1 below its center.
+  surface = tab.attribute(css(".barrel.wood-oak .layer:first-child"), "style") else ""
+  expect surface.contains("translateY(33.1px)")
+}
