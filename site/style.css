@@ -74,3 +74,4 @@ dialog::backdrop { background: #0b0605b8 }
 .paper > footer { display: flex; flex-wrap: wrap; align-items: center; justify-content: end; gap: 10px }
 
 .choices { display: grid; grid-template-columns: repeat(auto-fit, minmax(var(--choice-width, 70px), 1fr)); gap: 6px; margin: 0; padding: 0; border: 0 }
+.page > .alert { margin-bottom: 10px }

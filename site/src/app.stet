@@ -4,6 +4,7 @@ import ./game
 import ./views/archive { Archive }
 import ./views/daybook { Daybook }
 import ./views/farewell { Ending, Handover, Ruin }
+import ./views/guide { FoundersNote }
 import ./views/hope_cards { HopeCards }
 import ./views/market { Market }
 import ./views/masthead { Masthead }
@@ -13,8 +14,14 @@ import ./views/stairs { Stairs }
 view Page() {
   <div class="page dark">
     <Masthead/>
+    if game.is_save_unreadable {
+      <p class="alert warning" role="alert">
+        "Your saved game couldn't be read, so this is a new one."
+      </p>
+    }
     <main class="desk">
       <div class="cellar-side">
+        if game.house.entries.is_empty() { <FoundersNote/> }
         <HopeCards/>
         <Stairs/>
         if game.house.stage is :working { <Outlook/> }

@@ -13,6 +13,7 @@ live slot = storage.slot("vinegar-stairs", Saved {}, on.outside_change: start_af
 pub live house = @slot.value.replay()
 pub live plan = @draft else @house.habit
 pub live outcome = @house.outcome_of(@plan)
+pub live is_save_unreadable = @slot.is_unreadable
 pub live can_undo = @slot.value.can_undo()
 
 fn start_afresh() {

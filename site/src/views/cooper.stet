@@ -17,7 +17,7 @@ pub view CooperButton() {
   var is_open = false
   live can_buy = game.house.stage is :working and game.house.has_free_step()
 
-  <button disabled={not @can_buy} on.click={@is_open = true}>
+  <button class="primary" disabled={not @can_buy} on.click={@is_open = true}>
     <Icon name={icons.hammer}/>
     if game.house.has_free_step() { "Buy a cask" } else { "The stairs are full" }
   </button>

@@ -51,7 +51,7 @@ view YoungerCask() {
       </option>
     }
   </select>
-  if game.plan.tap is some(tap) {
+  if game.plan.tap is some(tap) and tap.at < @stock.cellar.foot() {
     most = bottles_in(@stock.cellar.casks[tap.at])
     bottles = min(tap.bottles, most)
     <Slider

@@ -11,3 +11,8 @@
 .missed { background: none; border-style: dashed }
 .missed strong { color: var(--muted-foreground); text-decoration: line-through }
 .success { color: var(--laurel) }
+
+@media (max-width: 480px) {
+  .hope p { min-height: 0 }
+  .hope:last-child { grid-column: 1 / -1 }
+}

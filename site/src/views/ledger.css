@@ -1,2 +1,2 @@
-select { width: auto }
+select { width: auto; max-width: 11.5em }
 .remainder { color: var(--followed); font-size: 0.9rem }

@@ -11,5 +11,6 @@ dd { margin: 0; font-size: 1.45rem; line-height: 1.1; white-space: nowrap }
   dl { width: 100%; justify-content: space-between; gap: 8px }
   dt { font-size: 0.72rem }
   dd { font-size: 1.2rem }
-  .tools { margin-inline: -10px 0 }
+  .tools { flex-wrap: wrap; justify-content: space-between; width: 100% }
+  .tools > :global(button) { padding-inline: 4px }
 }

@@ -3,6 +3,7 @@ import ../game
 import ../rules/calendar
 import ../rules/legacy
 import ./farewell
+import ./guide { GuideButton }
 import ./words
 
 pub view Masthead() {
@@ -30,6 +31,7 @@ pub view Masthead() {
       <button class="ghost" disabled={not game.can_undo} on.click={game.undo()}>
         <Icon name={icons.undo_2}/>"Undo"
       </button>
+      <GuideButton/>
       <button class="ghost" on.click={farewell.start_over()}>
         <Icon name={icons.sprout}/>"New game"
       </button>

@@ -10,7 +10,7 @@ text { text-anchor: middle }
 .wood { fill: #f5e9d2; font-size: 15px }
 .detail, .age-key { fill: #d3c0a2; font-size: 13px }
 
-.under-stairs { display: flex; flex-wrap: wrap; align-items: center; gap: 8px; padding: 14px }
+.under-stairs { display: flex; flex-wrap: wrap; align-items: center; gap: 8px; padding: 10px }
 
 @media (min-width: 1240px) {
   .under-stairs { position: absolute; bottom: 0 }

@@ -1,0 +1,43 @@
+import test_tabs { css, open_tab }
+import ./views/games
+
+with test_tabs
+
+test "the founder's note stays until the first year is worked, and the rules are always at hand" {
+  tab = open_tab("/")
+  expect tab.count(css("blockquote")) == 1
+  tab.click("Work the year")
+  expect tab.count(css("blockquote")) == 0
+  tab.click("How to play")
+  expect tab.is_visible("The grade")
+  tab.click("Close")
+  expect not tab.is_visible("The grade")
+}
+
+test "a damaged save is reported, and a new game can be played" {
+  tab = open_tab("/")
+  tab.store(:local, "vinegar-stairs", `{"seed": 4, "moves": [{"buy_cask": ["oak", 5000]}]}`)
+  tab.reload()
+  notice = "Your saved game couldn't be read, so this is a new one."
+  expect tab.is_visible(notice)
+  tab.click("Work the year")
+  expect tab.texts(css(".year")) == ["1902"] and not tab.is_visible(notice)
+}
+
+test "the page fits a phone, where the must's slider still follows the draw" {
+  set_time_limit(120s)
+  tab = games.open_careful_game(1943)
+  tab.resize(360, 740)
+  for record in ["The ledger", "The family", "The shelf"] {
+    tab.click(record)
+    expect not tab.overflows_horizontally(css("html"))
+  }
+
+  tab.type("Bottles from the oldest cask", "85")
+  expect tab.value("Must for the top cask") == "26"
+}
+
+test "random play never breaks the page, early on or around a handover" {
+  set_time_limit(120s)
+  games.open_in(each(1901, 1907, 1920)).run_random_steps(80)
+}
