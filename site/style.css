@@ -64,14 +64,44 @@ body { font-variant-numeric: lining-nums }
 }
 .paper h2 { font-size: 1.5rem; font-style: italic; font-weight: 400; outline: 0 }
 
-.panel { display: grid; grid-template-columns: minmax(0, 1fr); gap: 8px; padding: 12px 16px; border: 1px solid var(--border); border-radius: 14px; background: var(--card) }
+.panel {
+  display: grid;
+  grid-template-columns: minmax(0, 1fr);
+  gap: 8px;
+  padding: 12px 16px;
+  border: 1px solid var(--border);
+  border-radius: 14px;
+  background: var(--card);
+}
 .panel > header { display: flex; flex-wrap: wrap; align-items: baseline; gap: 0 14px }
-.panel > header h2 { font-size: 1.15rem; font-style: italic; font-weight: 400; color: var(--candle) }
+.panel > header h2 {
+  font-size: 1.15rem;
+  font-style: italic;
+  font-weight: 400;
+  color: var(--candle);
+}
 
-dialog.paper { width: min(820px, 100vw - 16px); max-width: none; padding: 20px clamp(14px, 3vw, 28px) }
+dialog.paper {
+  width: min(820px, 100vw - 16px);
+  max-width: none;
+  padding: 20px clamp(14px, 3vw, 28px);
+}
 dialog.paper > * { margin-block: 0 }
 dialog::backdrop { background: #0b0605b8 }
-.paper > footer { display: flex; flex-wrap: wrap; align-items: center; justify-content: end; gap: 10px }
+.paper > footer {
+  display: flex;
+  flex-wrap: wrap;
+  align-items: center;
+  justify-content: end;
+  gap: 10px;
+}
 
-.choices { display: grid; grid-template-columns: repeat(auto-fit, minmax(var(--choice-width, 70px), 1fr)); gap: 6px; margin: 0; padding: 0; border: 0 }
+.choices {
+  display: grid;
+  grid-template-columns: repeat(auto-fit, minmax(var(--choice-width, 70px), 1fr));
+  gap: 6px;
+  margin: 0;
+  padding: 0;
+  border: 0;
+}
 .page > .alert { margin-bottom: 10px }

@@ -1,4 +1,11 @@
-article { display: flex; flex-wrap: wrap; align-items: center; gap: 12px; padding-top: 14px; border-top: 1px solid var(--border) }
+article {
+  display: flex;
+  flex-wrap: wrap;
+  align-items: center;
+  gap: 12px;
+  padding-top: 14px;
+  border-top: 1px solid var(--border);
+}
 article > div { flex: 1 1 300px; min-width: 0 }
 article > .portrait { flex-grow: 0 }
 

@@ -1,4 +1,4 @@
-.woods { --choice-width: 112px }
+.woods { --choice-width: 104px }
 .plank {
   width: 70%;
   height: 14px;

@@ -51,7 +51,8 @@ fn oldest_drops(house: House) -> Text {
   for harvest in 0..house.stock.stars.size {
     held = house.stock.cellar.held(harvest)
     if held > 0 {
-      return "The casks that {house.keeper.heirs_name()} inherits still hold {words.ml(held)} of the harvest of {calendar.year_of(harvest)}."
+      (heir, year) = (house.keeper.heirs_name(), calendar.year_of(harvest))
+      return "The casks that {heir} inherits still hold {words.ml(held)} of the harvest of {year}."
     }
   }
 

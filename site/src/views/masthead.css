@@ -1,4 +1,10 @@
-.masthead { display: flex; flex-wrap: wrap; align-items: center; gap: 8px 40px; margin-bottom: 12px }
+.masthead {
+  display: flex;
+  flex-wrap: wrap;
+  align-items: center;
+  gap: 8px 40px;
+  margin-bottom: 12px;
+}
 h1 { font-size: 1.9rem; font-weight: 400; color: var(--candle); white-space: nowrap }
 h1 small { font-size: 0.65em; font-style: italic; color: inherit }
 dl { display: flex; gap: 30px; margin: 0 }

@@ -1,7 +1,13 @@
 .pours { pointer-events: none }
 text { text-anchor: middle }
 
-.stream { fill: none; stroke: #e9a63f; stroke-linecap: round; stroke-dasharray: 2 10; opacity: 0.75 }
+.stream {
+  fill: none;
+  stroke: #e9a63f;
+  stroke-linecap: round;
+  stroke-dasharray: 2 10;
+  opacity: 0.75;
+}
 .flow { fill: #f0c674; font-size: 14px; font-style: italic }
 .tapped { fill: #fff; stroke: #1a100a; stroke-width: 4; paint-order: stroke; font-weight: 700 }
 .count { fill: #f5e9d2; font-size: 20px }

@@ -1,4 +1,10 @@
-.stairs { position: relative; border: 1px solid var(--border); border-radius: 14px; overflow: hidden; background: var(--card) }
+.stairs {
+  position: relative;
+  border: 1px solid var(--border);
+  border-radius: 14px;
+  overflow: hidden;
+  background: var(--card);
+}
 svg { display: block; width: 100%; height: auto }
 text { text-anchor: middle }
 
@@ -16,8 +22,9 @@ text { text-anchor: middle }
   .under-stairs { position: absolute; bottom: 0 }
 }
 
-/* On a phone the picture is too small for fine print, so only the scores are kept. */
+/* On a phone the picture comes first. It's too small for any lettering but the scores. */
 @media (max-width: 640px) {
+  .stairs { order: -1 }
   .wood, .detail, .age-key { display: none }
   .score { scale: 1.5 }
 }

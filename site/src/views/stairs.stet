@@ -3,6 +3,7 @@ import ../game
 import ../playback
 import ../rules/cask { Cask }
 import ../rules/grading { Tasting }
+import ../rules/season { Stock }
 import ./barrel { Barrel, BarrelDefs }
 import ./bottle { BottleDefs }
 import ./cooper { CooperButton }
@@ -33,22 +34,7 @@ pub view Stairs() {
         <Stone right={step.x + step.width / 2.0} floor={step.floor}/>
       }
       for at, cask in @casks key at {
-        step = @places[at]
-        <g
-          class="cask"
-          role="button"
-          tabindex="0"
-          aria-label="Taste cask {at + 1}, the {words.cask_name(cask)}"
-          data-tip="Taste it"
-          on.click={@tasted = at}
-          on.keydown.enter.prevent={@tasted = at}
-          on.keydown.space.prevent={@tasted = at}
-        >
-          <g transform="translate({step.x} {step.center_y()}) scale({step.radius / 100.0})">
-            <Barrel cask={cask} now={@stock.stars.size}/>
-          </g>
-          <Plaque cask={cask} tasting={@stock.taste(at)} step={step}/>
-        </g>
+        <CaskOnStep cask={cask} stock={@stock} at={at} step={@places[at]} on.taste={@tasted = at}/>
       }
       if playback.showing is some(showing) {
         <Pours stock={@stock} pours={showing.pours} current={showing.at} places={@places}/>
@@ -59,6 +45,24 @@ pub view Stairs() {
     <div class="under-stairs"><CooperButton/><Follower/></div>
     if @tasted is some(at) { <CaskSheet at={at} on.close={@tasted = none}/> }
   </section>
+}
+
+view CaskOnStep(cask: Cask, stock: Stock, at: Size, step: Step, on.taste) {
+  <g
+    class="cask"
+    role="button"
+    tabindex="0"
+    aria-label="Taste cask {at + 1}, the {words.cask_name(cask)}"
+    data-tip="Taste it"
+    on.click={on.taste()}
+    on.keydown.enter.prevent={on.taste()}
+    on.keydown.space.prevent={on.taste()}
+  >
+    <g transform="translate({step.x} {step.center_y()}) scale({step.radius / 100.0})">
+      <Barrel cask={cask} now={stock.stars.size}/>
+    </g>
+    <Plaque cask={cask} tasting={stock.taste(at)} step={step}/>
+  </g>
 }
 
 view CaskSheet(at: Size, on.close) {
