@@ -16,6 +16,18 @@ pub fn sell(contents: Vinegar, stars: [Stars]) -> Sale {
   Sale { year: calendar.year_of(stars.size), contents, tasting: grading.taste(contents, stars) }
 }
 
+pub fn sell_all(batches: [Vinegar], stars: [Stars]) -> List<Sale> {
+  // Every batch is sold as it was drawn, and graded by that alone.
+  claim result.size == batches.size
+  claim every i, batch in batches {
+    if grading.taste(batch, stars) returns tasting {
+      result[i].contents == batch and result[i].tasting == tasting
+    }
+  }
+
+  batches.map(batch => sell(batch, stars))
+}
+
 pub fn Sale.bottles(self) -> Int { @contents.volume() / bottle_ml }
 
 pub fn bottle_price(seal: Seal, year: Year) -> Lire {

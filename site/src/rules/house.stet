@@ -5,7 +5,6 @@ import ./calendar { Year }
 import ./cask { Liters, ml_per_liter }
 import ./cellar { Cellar }
 import ./family { Keeper }
-import ./grading
 import ./grapes { Weather }
 import ./hopes { Order, Wish }
 import ./legacy { Legacy }
@@ -112,14 +111,9 @@ pub data Outcome { stock: Stock, entry: Entry, purse: Lire }
 
 // What a year would bring. The page shows this beforehand, and `work_year` then makes it so.
 pub fn House.outcome_of(self, plan: Plan) -> Outcome {
-  // Every batch is graded by what is in it, whichever cask the plan drew it from.
-  claim every sale in result.entry.sales {
-    if grading.taste(sale.contents, @stock.stars) returns tasting { sale.tasting == tasting }
-  }
-
   var stock = @stock
   made = stock.work_year(plan, @weather())
-  sales = made.batches.map(batch => books.sell(batch, @stock.stars))
+  sales = books.sell_all(made.batches, @stock.stars)
   entry = Entry {
     year: @year(),
     sales,

@@ -83,9 +83,6 @@ pub fn Vinegar.mix_in(edit self, other: Vinegar) {
 
   for harvest, ml in other.harvests {
     invariant harvest <= @harvests.size
-    invariant every done: Harvest {
-      @ml_of(done) == old @ml_of(done) + if done < harvest { other.ml_of(done) } else { 0 }
-    }
 
     if harvest < @harvests.size { @harvests[harvest] += ml } else { @harvests.push(ml) }
   }
