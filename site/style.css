@@ -12,7 +12,7 @@
   --background: light-dark(#f6edd9, #170f0c);
   --card: light-dark(#f6edd9, #221713);
   --popover: light-dark(#f6edd9, #291c17);
-  --muted: light-dark(#eee2c8, #2e211a);
+  --muted: light-dark(#f2e8d1, #2e211a);
   --border: light-dark(#d9c7a3, #43322779);
   --foreground: light-dark(#2e1c12, #f3e7d1);
   --candle: light-dark(#7d2230, #f0c674);
