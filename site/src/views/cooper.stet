@@ -39,9 +39,9 @@ view Cooper(on.close) {
   <dialog.Dialog class="paper light" aria-label="The cooper" on.close={on.close()}>
     <h2>"The cooper"</h2>
     <p>
-      "The stairs have room for {(most_casks - @cellar.casks.size).with_noun("more cask")}, and a cask "
-      "is kept for good. Large ones make for older vinegar, and each kind of wood adds up to "
-      "{grading.most_points_per_wood / 10} points."
+      "The stairs have room for {(most_casks - @cellar.casks.size).with_noun("more cask")}, "
+      "and a cask is kept for good. Large ones make for older vinegar, "
+      "and each kind of wood adds up to {grading.most_points_per_wood / 10} points."
     </p>
     <Woods chosen={edit @wood}/>
     <Sizes chosen={edit @liters} wood={@wood}/>

@@ -52,3 +52,14 @@ test "two tabs play the same game" {
   second.click("Work the year")
   expect first.texts(css(".year")) == ["1903"]
 }
+
+test "a debt costs eight percent" {
+  tab = open_tab("/")
+  tab.type(draw, "0")
+  tab.click("Work the year")
+  tab.click("Work the year")
+
+  // That's 600, less 300 twice, and 6.75 liters of must at 22 and then at 19. Hail makes it 30.
+  expect tab.texts(css(".purse")) == ["−₤278"]
+  expect tab.texts(css(".reckoning dd")) == ["−₤203", "−₤300", "−₤22", "−₤803"]
+}

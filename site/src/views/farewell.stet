@@ -27,7 +27,8 @@ pub view Handover() {
     <LastKeeper/>
     if @keeper.heir() is some(heir) {
       <p>
-        "{heir.title} inherits every drop, and a household that needs {words.lire(heir.household)} a year."
+        "{heir.title} inherits every drop, "
+        "and a household that needs {words.lire(heir.household)} a year."
       </p>
     }
     <button class="primary" on.click={hand_over()}>"Give {@keeper.heirs_name()} the keys"</button>

@@ -40,7 +40,12 @@ test "the bank warns before it sells the house, and the last move can be taken b
 test "a century ends with a verdict and five portraits, and another can begin" {
   tab = games.open_careful_game(2001)
   expect tab.has_text(css(".judgment"), "18 of 25 laurels. A great house.")
+  expect tab.is_visible("The casks that Livia inherits still hold 3 ml of the harvest of 1876.")
+  tab.type("Follow a harvest", "Harvest of 1876")
+  expect tab.is_visible("3 ml of 60,000 remains")
+
   tab.click("The family")
+  expect tab.count(css(".casks-left .barrel")) == 6 + 4 * 8
   expect tab.texts(css(".chronicle h3"))[..3]
     == ["Elvira the Magnificent", "Tullio the Patient", "Marisa the Austere"]
   expect tab.count(css(".chronicle h3")) == 5 and tab.count(css(".chronicle .earned")) == 18

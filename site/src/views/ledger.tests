@@ -17,6 +17,9 @@ test "the ledger's newest harvest has lost oak's three percent, and every row ad
 
   // The casks hold 140 liters less a year's 6.75, and 4.5 liters were bottled in each of 11 years.
   expect tab.has_text(css(".totals"), " 133,250 ml is in the casks, 49,500 ml was bottled")
+  figures =
+    tab.texts(css(".totals"))[0].replace(",", "").words().list().filter_map(word => word.to_int())
+  expect figures[0] == figures[2..].sum()
 }
 
 test "a harvest can be followed down the stairs and into the bottles" {

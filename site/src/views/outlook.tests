@@ -1,4 +1,5 @@
 import test_tabs { css, open_tab }
+import ./games
 
 with test_tabs
 
@@ -36,4 +37,11 @@ test "the forecast comes true, as far as the weather allows" {
   expect tab.has_text(css(".reckoning"), "Red seal")
   tab.click("Work the year")
   expect tab.texts(css(".year")) == ["1904"] and tab.has_text(css(".reckoning"), "Kitchen")
+}
+
+test "the past runs from the inherited score to where the forecast begins" {
+  tab = games.open_in(1911)
+  past = (tab.attribute(css(".line.past"), "points") else "").words().list().map(it => "{it}")
+  expect past.size == 11 and past[0] == "26.0,108.0"
+  expect (tab.attribute(css(".line.planned"), "points") else "").starts_with(past[10])
 }

@@ -21,9 +21,7 @@ pub view Shelf() {
   </div>
   if @chosen is some(sale) {
     <Sheet title="Bottled in {sale.year}" on.close={@chosen = none}>
-      <p>
-        "This batch of {sale.bottles().with_noun("bottle")} sold at {words.lire(sale.price())} each."
-      </p>
+      <p>"The {sale.bottles().with_noun("bottle")} sold at {words.lire(sale.price())} each."</p>
       <TastingNotes
         contents={sale.contents}
         tasting={sale.tasting}

@@ -74,7 +74,8 @@ view CaskSheet(at: Size, on.close) {
       <p>"It's new, and nothing has been poured into it yet."</p>
     } else {
       <p>
-        "It has {words.ml(cask.spare())} above its tap, and loses {cask.wood.loss}% a year to the air."
+        "It has {words.ml(cask.spare())} above its tap, "
+        "and loses {cask.wood.loss}% a year to the air."
       </p>
       <TastingNotes contents={cask.contents} tasting={stock.taste(at)} now={stock.stars.size}/>
     }

@@ -6,6 +6,7 @@ test "the inherited casks stand from youngest to oldest, with a layer for each h
   tab = open_tab("/")
   expect tab.texts(css(".plaque .wood")) == ["Oak", "Chestnut", "Chestnut", "Mulberry"]
   expect tab.texts(css(".plaque .score")) == ["25.2", "39.3", "46.4", "55.6"]
+  expect tab.texts(css(".plaque .detail"))[4..] == ["25 L", "14.0 years", "15 L", "16.8 years"]
 
   // Must takes three years to reach the fourth cask, which so lacks the three newest harvests.
   expect tab.count(css(".barrel.wood-oak .layer")) == 25

@@ -8,6 +8,7 @@ test "tasting a cask gives the three parts of its score" {
   tab = open_tab("/")
   tab.press_in("Taste cask 4, the 15 L mulberry", "enter")
   expect tab.texts(css(".points")) == ["33.6 of 60", "10.9 of 20", "11.1 of 20"]
+  expect tab.texts(css(".mark small"))[..2] == ["16.8 years on average", "2.7 stars on average"]
   expect tab.texts(css(".verdict > *")) == ["55.6", "Red seal"]
   expect tab.is_visible("Round and mellow, with vanilla, tannin and fig.")
   expect tab.is_visible("22 harvests in 13,950 ml")
@@ -18,7 +19,7 @@ test "a bottle on the shelf lists and draws the mixture that its cask had that y
   tab = games.open_in(1904)
   expect tab.texts(css(".shelf button")) == ["1901", "1902", "1903"]
   tab.click("Red seal of 1901")
-  expect tab.is_visible("This batch of 45 bottles sold at ₤20 each.")
+  expect tab.is_visible("The 45 bottles sold at ₤20 each.")
   expect tab.is_visible("22 harvests in 4,500 ml")
 
   in_cask = season.inherited_stock().cellar.casks[3].contents.harvests
@@ -27,6 +28,10 @@ test "a bottle on the shelf lists and draws the mixture that its cask had that y
       else panic("a row is misspelled")
     expect (percent - F64(in_cask[harvest]) / 139.5).abs() < 0.08
   }
+
+  // The tallest bar of the chart is 100 high.
+  bar = tab.attribute(css(".mixture .layer:first-child"), "height")?.to_float() else 0.0
+  expect (bar - F64(in_cask[0]) * 100.0 / F64(in_cask.max() else 1)).abs() < 0.5
 
   // The oldest layer is drawn last, and a full bottle is 90 deep.
   depth = tab.attribute(css(".held-up .layer:last-of-type"), "height")?.to_float() else 0.0
