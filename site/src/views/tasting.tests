@@ -21,6 +21,7 @@ test "a bottle on the shelf lists and draws the mixture that its cask had that y
   tab.click("Red seal of 1901")
   expect tab.is_visible("The 45 bottles sold at ₤20 each.")
   expect tab.is_visible("22 harvests in 4,500 ml")
+  expect tab.texts(css(".points")) == ["33.6 of 60", "10.9 of 20", "11.1 of 20"]
 
   in_cask = season.inherited_stock().cellar.casks[3].contents.harvests
   for harvest, row in tab.texts(css(".shares li")) {
