@@ -17,7 +17,7 @@ text { text-anchor: middle }
 
 .playing :is(.stream, .flow, .tapped) { opacity: 0.15; transition: opacity 0.2s }
 .playing .current :is(.stream, .flow, .tapped) { opacity: 1 }
-.current .stream { stroke: #ffc861; stroke-dasharray: 17 7; animation: run 0.16s linear infinite }
+.current .stream { stroke: #ffc861; stroke-dasharray: 17 7; animation: run 0.16s linear 3 }
 .current .vapor { animation: rise 0.48s ease-out }
 
 @keyframes run { to { stroke-dashoffset: -24 } }
