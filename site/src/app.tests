@@ -24,6 +24,16 @@ test "a damaged save is reported, and a new game can be played" {
   expect tab.texts(css(".year")) == ["1902"] and not tab.is_visible(notice)
 }
 
+const unfinished_game: Str = embed "rules/saves/unfinished.json"
+
+// These figures are from rules/saves/unfinished.txt. Here it's the page's JavaScript that replays.
+test "a fixed save opens as the house that it always has, and can be played on" {
+  tab = games.open_save(unfinished_game)
+  expect tab.texts(css(".masthead dd")) == ["1997", "Chiara", "₤52,793", "17 of 25"]
+  tab.click("Work the year")
+  expect tab.texts(css(".year")) == ["1998"]
+}
+
 test "the page fits a phone, where the must's slider still follows the draw" {
   set_time_limit(120s)
   tab = games.open_careful_game(1943)

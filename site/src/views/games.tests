@@ -6,11 +6,13 @@ import ../rules/players
 import ../rules/saved { Saved }
 import ../rules/season
 
-pub fn open_after(moves: List<Move>) -> BrowserTab {
+pub fn open_save(text: Str) -> BrowserTab {
   tab = open_tab("/")
-  tab.store(:local, "vinegar-stairs", json.encode(Saved { moves }))
+  tab.store(:local, "vinegar-stairs", text)
   tab
 }
+
+pub fn open_after(moves: List<Move>) -> BrowserTab { open_save(json.encode(Saved { moves })) }
 
 // The founder's plan has been followed every year.
 pub fn open_in(year: Int) -> BrowserTab {

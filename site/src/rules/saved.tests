@@ -1,0 +1,86 @@
+// Each game in saves/ is a fixed save, beside a record of the house that it loaded as when it was
+// saved. If a test here fails, then people's saved games have changed too. So mend the rules, and
+// don't record the house again.
+import json
+import ./books { Entry }
+import ./cask
+import ./grading { Seal }
+import ./grapes { Vineyard }
+import ./hopes { Order, Wish }
+import ./vinegar { Vinegar }
+import ./woods { Wood }
+
+const century: Str = embed "saves/century.json"
+const ruined: Str = embed "saves/ruined.json"
+const unfinished: Str = embed "saves/unfinished.json"
+
+const century_record: Str = embed "saves/century.txt"
+const ruined_record: Str = embed "saves/ruined.txt"
+const unfinished_record: Str = embed "saves/unfinished.txt"
+
+fn spaced(numbers: [Int]) -> Text { numbers.map(number => "{number}").join(" ") }
+
+fn describe_vinegar(blend: Vinegar) -> Text {
+  harvests = spaced(blend.harvests.map(ml => Int(ml)))
+  "harvests {harvests}; woods {spaced(Wood.all.map(wood => Int(blend.ml_years_in(wood))))}"
+}
+
+fn describe_year(entry: Entry) -> Text {
+  sales = entry.sales.map(sale => "{sale.bottles()} at {sale.tasting.score()} for {sale.takings()}")
+  orders = entry.filled.map(order => "{order.name}")
+  rest = "must {entry.must}, air {entry.evaporated}, balance {entry.balance()}"
+  "{entry.year}: {(sales + orders + [rest]).join(", ")}"
+}
+
+fn describe(house: House) -> List<Text> {
+  cellar = house.stock.cellar
+  var lines: List<Text> = [
+    "{house.keeper.title}, {house.stage.name} in {house.year()}, with {house.purse} lire",
+    "laurels: {house.laurels()}",
+    "habit: {house.habit.bottles} bottles, {house.habit.grapes.name}",
+    "stars: {spaced(house.stock.stars.map(stars => Int(stars)))}",
+    "bottled: {describe_vinegar(cellar.bottled)}",
+    "evaporated: {describe_vinegar(cellar.evaporated)}",
+  ]
+  lines += cellar.casks.map(it => "{it.liters} L {it.wood.name}: {describe_vinegar(it.contents)}")
+  lines += house.granted.map(wish => "granted {wish.name}")
+  lines += house.legacies.map(it => "{it.name()} left {it.score_left()}, and {it.purse} lire")
+  lines + house.entries.map(describe_year)
+}
+
+test "a fixed save loads as the house that it always has" {
+  (save, record) =
+    each((century, century_record), (ruined, ruined_record), (unfinished, unfinished_record))
+  found = describe(json.decode<Saved>(save).replay())
+  for i, line in record.lines() { expect found.get(i) == line }
+  expect found.size == record.lines().size
+}
+
+test "the fixed saves have no refused move, and use every wood, size, grape, seal and hope" {
+  var houses = List<House>(), moves = List<Move>()
+  for save in [century, ruined, unfinished] {
+    game = json.decode<Saved>(save)
+    var house = House(game.seed)
+    for move in game.moves { expect house.play(move) }
+    houses.push(house)
+    moves += game.moves
+  }
+
+  for wood in Wood.all {
+    expect moves.any(move => move is :buy_cask(it, _) and it == wood)
+  }
+
+  for size in cask.sizes {
+    expect moves.any(move => move is :buy_cask(_, it) and it == size)
+  }
+
+  for grapes in Vineyard.all {
+    expect moves.any(move => move is :work(it, _) and it.grapes == grapes)
+  }
+
+  for wish in Wish.all { expect moves.has(:grant(wish)) }
+  for order in Order.all { expect houses.any(house => house.has_filled(order)) }
+
+  sales = houses.flat_map(house => house.entries).flat_map(entry => entry.sales)
+  for seal in Seal.all { expect sales.any(sale => sale.tasting.seal() == seal) }
+}
