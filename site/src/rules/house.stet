@@ -52,6 +52,9 @@ pub fn House.play(edit self, move: Move) -> Bool {
   // Nothing but a year's work can put the house in debt.
   claim move is :work(_, _) or @purse >= min(old @purse, 0)
 
+  // The cooper makes only his own sizes, whatever a save asks for.
+  claim if result and move is :buy_cask(_, liters) { cask.sizes.has(liters) }
+
   if not @allows(move) { return false }
   match move {
     :work(plan, years) => @work(plan, years)
@@ -66,7 +69,9 @@ pub fn House.play(edit self, move: Move) -> Bool {
 pub fn House.allows(self, move: Move) -> Bool {
   match move {
     :work(_, _) => @stage is :working
-    :buy_cask(wood, liters) => @can_spend(cask_price(wood, liters)) and @has_free_step()
+    :buy_cask(wood, liters) => {
+      cask.sizes.has(liters) and @can_spend(cask_price(wood, liters)) and @has_free_step()
+    }
     :grant(wish) => @can_spend(wish.cost) and @open_wishes().has(wish)
     :take_keys => @stage is :handing_over
   }

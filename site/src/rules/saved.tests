@@ -84,3 +84,13 @@ test "the fixed saves have no refused move, and use every wood, size, grape, sea
   sales = houses.flat_map(house => house.entries).flat_map(entry => entry.sales)
   for seal in Seal.all { expect sales.any(sale => sale.tasting.seal() == seal) }
 }
+
+test "a save gets a cask only in a size that the cooper makes" {
+  var made = List<Int>()
+  for liters in 10..=100 {
+    house = Saved { moves: [:buy_cask(:chestnut, liters)] }.replay()
+    if house != House(first_seed) { made.push(liters) }
+  }
+
+  expect made == [10, 15, 25, 40, 60, 80, 100]
+}
