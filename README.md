@@ -49,9 +49,17 @@ These hold for every call that returns. That nothing panics is only tested.
 ## What's only tested
 
 The order of a year's chores, how the taste of wood travels, scores, prices, orders, wishes, laurels,
-ruin and the forecast are tested by examples. So is the promise that heavy selling lasts: five greedy
-years can still be tasted thirty years later. A scripted player finishes the century in six different
+ruin and the forecast are tested by examples. A scripted player finishes the century in six different
 runs of weather, with 15 to 21 laurels. Nobody has yet shown that all 25 can be won in one game.
+
+**Heavy selling lasts for about twenty years,** and only a trace is left after thirty. These are the
+points that the oldest cask is behind, after selling 100 bottles a year in place of 45:
+
+| Greedy years          | When they end | 10 years later | 20 years later | 30 years later |
+|-----------------------|--------------:|---------------:|---------------:|---------------:|
+| 5, with four casks    |          10.3 |            3.7 |            0.9 |            0.2 |
+| 20, with four casks   |          15.4 |            5.2 |            1.2 |            0.1 |
+| 5, with eight casks   |           4.5 |            2.2 |            1.3 |            0.5 |
 
 All that the page draws and saves is only tested. Page tests read back its figures and drawings, and
 try Undo, two tabs, a damaged save, a phone's screen and random play.

@@ -1,4 +1,5 @@
 import ./cask { Liters }
+import ./grading { Tenths }
 import ./woods { Wood }
 
 test "a year bottles first, and then tops up from the foot of the stairs" {
@@ -29,13 +30,42 @@ test "a greedy plan gets only the whole bottles that are above the tap" {
   expect made.must == 0
 }
 
-test "five greedy years can still be tasted thirty years later" {
-  var patient = inherited_stock(), greedy = inherited_stock()
-  for year in 0..35 {
+// How far the oldest cask's score is behind where the founder's plan would have left it, after each
+// of `years`. The first `greedy_years` of those sell 100 bottles in place of 45.
+fn gaps(start: Stock, greedy_years: Int, years: Int) -> List<Tenths> {
+  var patient = copy start, greedy = copy start, found = List<Tenths>()
+  for year in 0..years {
     _ = patient.work_year(founders_plan, :fair)
-    _ = greedy.work_year(Plan { ..founders_plan, bottles: if year < 5 { 100 } else { 45 } }, :fair)
-    expect greedy.taste_oldest().score() < patient.taste_oldest().score()
+    bottles = if year < greedy_years { 100 } else { 45 }
+    _ = greedy.work_year(Plan { ..founders_plan, bottles }, :fair)
+    found.push(patient.taste_oldest().score() - greedy.taste_oldest().score())
   }
+
+  found
+}
+
+// The gaps in these three tests were recorded from runs, and README.md quotes them.
+test "five greedy years cost ten points, which take some twenty years to win back" {
+  found = gaps(inherited_stock(), 5, 35)
+  expect found.all(gap => gap > 0)
+  expect [0, 5, 10, 15, 20, 25, 30].map(later => found[4 + later]) == [103, 61, 37, 19, 9, 4, 2]
+}
+
+test "a greedy keeper's cellar is still behind when the heir's twenty years are over" {
+  found = gaps(inherited_stock(), 20, 50)
+  expect [0, 10, 20, 30].map(later => found[19 + later]) == [154, 52, 12, 1]
+}
+
+test "eight casks soften five greedy years, but take longer to forget them" {
+  var deep = inherited_stock()
+  deep.cellar.install(:cherry, 15)
+  deep.cellar.install(:juniper, 60)
+  deep.cellar.install(:acacia, 100)
+  deep.cellar.install(:oak, 100)
+  for _ in 0..60 { _ = deep.work_year(founders_plan, :fair) }
+
+  found = gaps(deep, 5, 35)
+  expect [0, 10, 20, 30].map(later => found[4 + later]) == [45, 22, 13, 5]
 }
 
 test "the same vinegar gets the same grade from either of two casks" {
