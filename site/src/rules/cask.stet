@@ -1,4 +1,4 @@
-import ./vinegar { Harvest, Ml, Vinegar, is_sample }
+import ./vinegar { Harvest, Ml, Vinegar, harvests_add_up, is_blend, is_sample }
 import ./woods { Wood }
 
 pub const ml_per_liter = 1000
@@ -45,8 +45,7 @@ pub fn Cask.receive(edit self, poured: Vinegar) {
 
 // Lets a year pass, and returns what evaporated.
 pub fn Cask.rest(edit self) -> Vinegar {
-  claim result.harvests.sum() == old @volume() * @wood.loss / 100
-  claim gave(old self, result, self)
+  claim rested(old self, result, self)
   claim if old @volume() > 0 { @volume() > 0 }
 
   lost = @contents.draw(@volume() * @wood.loss / 100)
@@ -57,19 +56,30 @@ pub fn Cask.rest(edit self) -> Vinegar {
 // A cask's volume as the claims count it, with no limit on the sum.
 pub spec fn ml_in(cask: Cask) -> Int { cask.contents.harvests.sum() }
 
-// Whether `after` is the same cask as `before`, with exactly `moved` added to it.
-pub spec fn received(before: Cask, moved: Vinegar, after: Cask) -> Bool {
-  after.wood == before.wood
-    and after.liters == before.liters
-    and ml_in(after) == ml_in(before) + moved.harvests.sum()
-    and every harvest: Harvest {
-      after.contents.ml_of(harvest) == before.contents.ml_of(harvest) + moved.ml_of(harvest)
-    }
+pub spec fn is_same_cask(before: Cask, after: Cask) -> Bool {
+  after.wood == before.wood and after.liters == before.liters
 }
 
-// Whether the cask has lost exactly `moved`, which took each harvest in proportion.
+// Whether the cask has gained exactly `moved`.
+pub spec fn received(before: Cask, moved: Vinegar, after: Cask) -> Bool {
+  is_same_cask(before, after) and is_blend(after.contents, before.contents, moved)
+}
+
+// Whether the cask has lost exactly `moved`, which took each harvest and each wood in proportion.
 pub spec fn gave(before: Cask, moved: Vinegar, after: Cask) -> Bool {
   received(after, moved, before) and is_sample(moved, before.contents)
+}
+
+// Whether one year has passed: the air took the wood's share, and the rest has a year more in it.
+pub spec fn rested(before: Cask, lost: Vinegar, after: Cask) -> Bool {
+  is_same_cask(before, after)
+    and lost.harvests.sum() == ml_in(before) * before.wood.loss / 100
+    and is_sample(lost, before.contents)
+    and harvests_add_up(before.contents, after.contents, lost)
+    and every wood: Wood {
+      after.contents.ml_years_in(wood) + lost.ml_years_in(wood)
+        == before.contents.ml_years_in(wood) + if wood == before.wood { ml_in(after) } else { 0 }
+    }
 }
 
 // Whether the cask is still a quarter full, or else has lost nothing.

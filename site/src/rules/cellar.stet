@@ -1,5 +1,5 @@
 // The casks on their stairs, and the account of where each harvest has gone.
-import ./cask { Cask, Liters, gave, is_tap_respected, received }
+import ./cask { Cask, Liters, gave, is_tap_respected, received, rested }
 import ./vinegar { Harvest, Ml, Vinegar }
 import ./woods { Wood }
 
@@ -118,7 +118,7 @@ fn Cellar.rest(edit self) -> Vinegar {
 
 fn Cellar.rest_cask(edit self, at: Size) -> Vinegar {
   require at < @casks.size
-  claim gave(old @casks[at], result, @casks[at])
+  claim rested(old @casks[at], result, @casks[at])
 
   lost = @casks[at].rest()
   @evaporated.mix_in(lost)

@@ -22,14 +22,17 @@ pub fn Vinegar.new() -> Vinegar { Vinegar {} }
 
 // Cooked grape juice, which is all of one harvest and has touched no wood.
 pub fn must(harvest: Harvest, volume: Ml) -> Vinegar {
-  claim result.volume() == volume
-  claim every other: Harvest {
-    result.ml_of(other) == if other == harvest { volume } else { 0 }
-  }
+  claim result.harvests.sum() == volume and is_must(result, harvest)
 
   var harvests = List<Ml>.filled(harvest, 0)
   harvests.push(volume)
   Vinegar { harvests }
+}
+
+pub spec fn is_must(juice: Vinegar, harvest: Int) -> Bool {
+  (every other: Harvest {
+    juice.ml_of(other) == if other == harvest { juice.harvests.sum() } else { 0 }
+  }) and every wood: Wood { juice.ml_years_in(wood) == 0 }
 }
 
 pub fn Vinegar.volume(self) -> Ml { @harvests.sum() }
@@ -41,11 +44,8 @@ pub fn Vinegar.ml_years_in(self, wood: Wood) -> Amount { @seasoning[Int(wood)] }
 // Takes out `wanted` milliliters. This is the only way that vinegar leaves anything.
 pub fn Vinegar.draw(edit self, wanted: Ml) -> Vinegar {
   require wanted <= @volume()
-  claim result.volume() == wanted and @volume() == old @volume() - wanted
-  claim every harvest: Harvest {
-    @ml_of(harvest) + result.ml_of(harvest) == old @ml_of(harvest)
-  }
-
+  claim result.harvests.sum() == wanted
+  claim is_blend(old self, self, result)
   claim is_sample(result, old self)
 
   whole = @volume()
@@ -68,18 +68,33 @@ fn take_fraction(edit seasoning: Seasoning, wanted: Ml, whole: Ml) -> Seasoning 
   taken
 }
 
-// Whether `part` has every harvest in the proportion that `source` does, to within a milliliter.
+// Whether `part` has every harvest in the proportion that `source` does, to within a milliliter,
+// and the years in every wood too, to within one milliliter's year.
 pub spec fn is_sample(part: Vinegar, source: Vinegar) -> Bool {
-  every harvest: Harvest {
-    is_fair(part.ml_of(harvest), part.harvests.sum(), source.ml_of(harvest), source.harvests.sum())
+  (taken, whole) = (part.harvests.sum(), source.harvests.sum())
+  (every harvest: Harvest {
+    is_fair(part.ml_of(harvest), taken, source.ml_of(harvest), whole)
+  })
+    and every wood: Wood {
+      is_fair(part.ml_years_in(wood), taken, source.ml_years_in(wood), whole)
+    }
+}
+
+// Whether `whole` has exactly what the two parts have between them, of each harvest and each wood.
+pub spec fn is_blend(whole: Vinegar, one: Vinegar, other: Vinegar) -> Bool {
+  harvests_add_up(whole, one, other) and every wood: Wood {
+    whole.ml_years_in(wood) == one.ml_years_in(wood) + other.ml_years_in(wood)
+  }
+}
+
+pub spec fn harvests_add_up(whole: Vinegar, one: Vinegar, other: Vinegar) -> Bool {
+  whole.harvests.sum() == one.harvests.sum() + other.harvests.sum() and every harvest: Harvest {
+    whole.ml_of(harvest) == one.ml_of(harvest) + other.ml_of(harvest)
   }
 }
 
 pub fn Vinegar.mix_in(edit self, other: Vinegar) {
-  claim @volume() == old @volume() + other.volume()
-  claim every harvest: Harvest {
-    @ml_of(harvest) == old @ml_of(harvest) + other.ml_of(harvest)
-  }
+  claim is_blend(self, old self, other)
 
   for harvest, ml in other.harvests {
     invariant harvest <= @harvests.size
@@ -92,6 +107,9 @@ pub fn Vinegar.mix_in(edit self, other: Vinegar) {
 
 pub fn Vinegar.spend_year_in(edit self, wood: Wood) {
   claim @harvests == old @harvests
+  claim every other: Wood {
+    @ml_years_in(other) == old @ml_years_in(other) + if other == wood { @harvests.sum() } else { 0 }
+  }
 
   @seasoning[Int(wood)] += @volume()
 }

@@ -16,6 +16,14 @@ test "the taste of a wood travels with the vinegar" {
   expect other.ml_years_in(:oak) == 0
 }
 
+test "the years in wood that rounding leaves behind go with the last drop" {
+  var blend = must(0, 2)
+  blend.spend_year_in(:juniper)
+  blend.mix_in(must(1, 1))
+  for expected in [0, 1, 1] { expect blend.draw(1).ml_years_in(:juniper) == expected }
+  expect blend.ml_years_in(:juniper) == 0
+}
+
 test "nothing can be drawn from nothing" {
   var nothing = Vinegar()
   expect nothing.draw(0).volume() == 0
