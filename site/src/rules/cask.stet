@@ -29,7 +29,7 @@ pub fn Cask.spare(self) -> Ml { max(@volume() - @capacity() / 4, 0) }
 
 // Gives as much of `wanted` as is above the tap.
 pub fn Cask.give(edit self, wanted: Ml) -> Vinegar {
-  claim result.harvests.sum() == min(wanted, old @spare())
+  claim result.harvests.sum() == min(wanted, over_tap(old self))
   claim gave(old self, result, self)
   claim is_tap_respected(old self, self)
 
@@ -46,7 +46,7 @@ pub fn Cask.receive(edit self, poured: Vinegar) {
 // Lets a year pass, and returns what evaporated.
 pub fn Cask.rest(edit self) -> Vinegar {
   claim rested(old self, result, self)
-  claim if old @volume() > 0 { @volume() > 0 }
+  claim if ml_in(old self) > 0 { ml_in(self) > 0 }
 
   lost = @contents.draw(@volume() * @wood.loss / 100)
   @contents.spend_year_in(@wood)
@@ -55,6 +55,12 @@ pub fn Cask.rest(edit self) -> Vinegar {
 
 // A cask's volume as the claims count it, with no limit on the sum.
 pub spec fn ml_in(cask: Cask) -> Int { cask.contents.harvests.sum() }
+
+pub spec fn room_in(cask: Cask) -> Int { cask.liters * 1000 - ml_in(cask) }
+
+pub spec fn over_tap(cask: Cask) -> Int { max(ml_in(cask) - cask.liters * 250, 0) }
+
+pub spec fn years_loss(cask: Cask) -> Int { ml_in(cask) * cask.wood.loss / 100 }
 
 pub spec fn is_same_cask(before: Cask, after: Cask) -> Bool {
   after.wood == before.wood and after.liters == before.liters
@@ -73,7 +79,7 @@ pub spec fn gave(before: Cask, moved: Vinegar, after: Cask) -> Bool {
 // Whether one year has passed: the air took the wood's share, and the rest has a year more in it.
 pub spec fn rested(before: Cask, lost: Vinegar, after: Cask) -> Bool {
   is_same_cask(before, after)
-    and lost.harvests.sum() == ml_in(before) * before.wood.loss / 100
+    and lost.harvests.sum() == years_loss(before)
     and is_sample(lost, before.contents)
     and harvests_add_up(before.contents, after.contents, lost)
     and every wood: Wood {

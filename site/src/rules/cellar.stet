@@ -1,6 +1,8 @@
 // The casks on their stairs, and the account of where each harvest has gone.
-import ./cask { Cask, Liters, gave, is_tap_respected, received, rested }
-import ./vinegar { Harvest, Ml, Vinegar }
+import ./cask {
+  Cask, Liters, gave, is_tap_respected, ml_in, over_tap, received, rested, room_in, years_loss,
+}
+import ./vinegar { Harvest, Ml, Vinegar, is_blend, is_must }
 import ./woods { Wood }
 
 pub type Cellar {
@@ -53,13 +55,61 @@ pub type Chore =
   | fill(harvest: Harvest, wanted: Ml)
   | rest
 
+// Whether the chore has been done, moving exactly `moved`, and nothing else has happened.
+pub spec fn did(before: Cellar, chore: Chore, moved: Vinegar, after: Cellar) -> Bool {
+  after.casks.size == before.casks.size
+    and is_poured(before.casks, chore, moved, after.casks)
+    and (every at, cask in before.casks { touches(chore, at) or after.casks[at] == cask })
+    and is_entered_if(chore is :fill(_, _), before.bought, moved, after.bought)
+    and is_entered_if(chore is :bottle(_, _), before.bottled, moved, after.bottled)
+    and is_entered_if(chore is :rest, before.evaporated, moved, after.evaporated)
+}
+
+spec fn is_poured(before: [Cask], chore: Chore, moved: Vinegar, after: [Cask]) -> Bool {
+  require after.size == before.size > 0
+
+  volume = moved.harvests.sum()
+  match chore {
+    :bottle(at, wanted) => at < before.size
+      and gave(before[at], moved, after[at])
+      and volume == min(wanted, over_tap(before[at]))
+    :top_up(at) => 0 < at < before.size
+      and gave(before[at - 1], moved, after[at - 1])
+      and received(before[at], moved, after[at])
+      and volume == min(room_in(before[at]), over_tap(before[at - 1]))
+    :fill(harvest, wanted) => is_must(moved, harvest)
+      and received(before[0], moved, after[0])
+      and volume == min(wanted, room_in(before[0]))
+    :rest => (every at, cask in before { has_rested(cask, after[at]) })
+      and volume == before.sum(years_loss)
+  }
+}
+
+spec fn has_rested(before: Cask, after: Cask) -> Bool {
+  any lost: Vinegar { rested(before, lost, after) }
+}
+
+spec fn touches(chore: Chore, place: Int) -> Bool {
+  match chore {
+    :bottle(at, _) => place == at
+    :top_up(at) => place == at or place == at - 1
+    :fill(_, _) => place == 0
+    :rest => true
+  }
+}
+
+// A column of the account gains what its own kind of chore moved, and no other chore changes it.
+spec fn is_entered_if(is_its_chore: Bool, before: Vinegar, moved: Vinegar, after: Vinegar) -> Bool {
+  if is_its_chore { is_blend(after, before, moved) } else { after == before }
+}
+
 // Returns the vinegar that the chore moved.
 pub fn Cellar.work(edit self, chore: Chore) -> Vinegar {
-  claim @casks.size == old @casks.size
+  claim did(old self, chore, result, self)
 
   // A cask that holds anything is never emptied.
   claim every i, before in old @casks {
-    if before.volume() > 0 { @casks[i].volume() > 0 }
+    if ml_in(before) > 0 { ml_in(@casks[i]) > 0 }
   }
 
   // Only evaporation takes a cask below its tap.
@@ -75,7 +125,7 @@ pub fn Cellar.work(edit self, chore: Chore) -> Vinegar {
 
 fn Cellar.bottle(edit self, at: Size, wanted: Ml) -> Vinegar {
   require at < @casks.size
-  claim gave(old @casks[at], result, @casks[at])
+  claim did(old self, :bottle(at, wanted), result, self)
 
   drawn = @casks[at].give(wanted)
   @bottled.mix_in(drawn)
@@ -84,9 +134,8 @@ fn Cellar.bottle(edit self, at: Size, wanted: Ml) -> Vinegar {
 
 fn Cellar.top_up(edit self, at: Size) -> Vinegar {
   require 0 < at < @casks.size
-  claim gave(old @casks[at - 1], result, @casks[at - 1])
-  claim received(old @casks[at], result, @casks[at])
-  claim @casks[at].room() == 0 or @casks[at - 1].spare() == 0
+  claim did(old self, :top_up(at), result, self)
+  claim room_in(@casks[at]) == 0 or over_tap(@casks[at - 1]) == 0
 
   room = @casks[at].room()
   poured = @casks[at - 1].give(room)
@@ -95,8 +144,7 @@ fn Cellar.top_up(edit self, at: Size) -> Vinegar {
 }
 
 fn Cellar.fill(edit self, harvest: Harvest, wanted: Ml) -> Vinegar {
-  claim received(old @casks[0], result, @casks[0])
-  claim result.harvests.sum() == min(wanted, old @casks[0].room())
+  claim did(old self, :fill(harvest, wanted), result, self)
 
   must = vinegar.must(harvest, min(wanted, @casks[0].room()))
   @casks[0].receive(must)
@@ -105,13 +153,19 @@ fn Cellar.fill(edit self, harvest: Harvest, wanted: Ml) -> Vinegar {
 }
 
 fn Cellar.rest(edit self) -> Vinegar {
-  claim @casks.size == old @casks.size
-  claim every i, before in old @casks {
-    if before.volume() > 0 { @casks[i].volume() > 0 }
-  }
+  claim did(old self, :rest, result, self)
 
   var lost = Vinegar()
-  for at in 0..@casks.size { lost.mix_in(@rest_cask(at)) }
+  for at in 0..@casks.size {
+    invariant @casks.size == old @casks.size
+    invariant every i in 0..at { has_rested(old @casks[i], @casks[i]) }
+    invariant every i in at..@casks.size { @casks[i] == old @casks[i] }
+    invariant lost.harvests.sum() == (old @casks)[..at].sum(years_loss)
+    invariant is_blend(@evaporated, old @evaporated, lost)
+    invariant @bought == old @bought and @bottled == old @bottled
+
+    lost.mix_in(@rest_cask(at))
+  }
 
   lost
 }
@@ -119,6 +173,7 @@ fn Cellar.rest(edit self) -> Vinegar {
 fn Cellar.rest_cask(edit self, at: Size) -> Vinegar {
   require at < @casks.size
   claim rested(old @casks[at], result, @casks[at])
+  claim is_blend(@evaporated, old @evaporated, result)
 
   lost = @casks[at].rest()
   @evaporated.mix_in(lost)
