@@ -13,6 +13,8 @@ pub type Cellar {
   pub readonly evaporated: Vinegar,
 }
   claim @casks.size > 0
+  // No cask stands below a smaller one.
+  claim every at in 1..@casks.size { @casks[at - 1].liters >= @casks[at].liters }
   // Every milliliter of every harvest is in a cask, in a bottle or in the air.
   claim every harvest: Harvest {
     @bought.ml_of(harvest)
@@ -38,14 +40,24 @@ pub fn Cellar.held(self, harvest: Harvest) -> Ml {
 
 // Casks stand in order of size, and a new one goes above any others of its own size.
 pub fn Cellar.place_for(self, liters: Liters) -> Size {
+  claim result <= @casks.size
+  claim every at, cask in @casks { (at < result) == (cask.liters > liters) }
+
   @casks.find_where(cask => cask.liters <= liters) else @casks.size
 }
 
 pub fn Cellar.install(edit self, wood: Wood, liters: Liters) {
   spec place = old @place_for(liters)
   claim @casks == (old @casks)[..place] + [Cask(wood, liters)] + (old @casks)[place..]
+  claim has_same_account(old self, self)
 
   @casks.insert(@place_for(liters), Cask(wood, liters))
+}
+
+pub spec fn has_same_account(before: Cellar, after: Cellar) -> Bool {
+  after.bought == before.bought
+    and after.bottled == before.bottled
+    and after.evaporated == before.evaporated
 }
 
 // One piece of a year's work. `at` is a cask's place, counted from the top.

@@ -2,13 +2,14 @@
 import json { Json }
 import ./books { Entry, Lire }
 import ./calendar { Year }
-import ./cask { Liters, ml_per_liter }
-import ./cellar { Cellar }
+import ./cask { Liters, gave, ml_in, ml_per_liter, over_tap }
+import ./cellar { Cellar, has_same_account }
 import ./family { Keeper }
 import ./grapes { Weather }
 import ./hopes { Order, Wish }
 import ./legacy { Legacy }
 import ./season { Plan, Stock }
+import ./vinegar { Vinegar }
 import ./woods { Wood }
 
 pub const most_casks = 8
@@ -107,9 +108,33 @@ fn House.buy_cask(edit self, wood: Wood, liters: Liters) {
 
 // A new cask is filled from the one above it. At the top of the stairs, it waits for the must.
 pub fn set_up_cask(edit cellar: Cellar, wood: Wood, liters: Liters) {
+  claim is_set_up(old cellar, wood, liters, cellar)
+
   at = cellar.place_for(liters)
   cellar.install(wood, liters)
   if at > 0 { _ = cellar.work(:top_up(at)) }
+}
+
+// Whether there's one more cask, which holds just what the one above it gave, and nothing else has
+// changed.
+spec fn is_set_up(before: Cellar, wood: Wood, liters: Liters, after: Cellar) -> Bool {
+  place = before.place_for(liters)
+  if after.casks.size != before.casks.size + 1 { return false }
+
+  added = after.casks[place]
+  is_filled = if place == 0 {
+    added.contents == Vinegar()
+  } else {
+    gave(before.casks[place - 1], added.contents, after.casks[place - 1])
+      and ml_in(added) == min(liters * 1000, over_tap(before.casks[place - 1]))
+  }
+
+  added.wood == wood
+    and added.liters == liters
+    and is_filled
+    and (every at in 0..place - 1 { after.casks[at] == before.casks[at] })
+    and (every at in place..before.casks.size { after.casks[at + 1] == before.casks[at] })
+    and has_same_account(before, after)
 }
 
 pub data Outcome { stock: Stock, entry: Entry, purse: Lire }
