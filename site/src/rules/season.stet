@@ -7,6 +7,10 @@ import ./cellar { Cellar, Chore }
 import ./grading { Stars, Tasting }
 import ./grapes { Vineyard, Weather }
 import ./vinegar { Ml, Vinegar }
+import ./year_spec {
+  are_bottlings, bottled_from, tapped, cellar_after, is_agenda, is_course, is_report_of,
+  is_unbroken, is_year,
+}
 
 pub const bottle_ml = 100
 
@@ -38,7 +42,13 @@ pub fn bottles_in(cask: Cask) -> Bottles { cask.spare() / bottle_ml }
 pub data Stock { cellar: Cellar, stars: List<Stars> }
 
 // Each of `batches` was drawn from one cask in one go, so its bottles are all alike.
-pub data Yield { batches: List<Vinegar> = [], must: Ml = 0, evaporated: Ml = 0 }
+pub data Yield {
+  batches: List<Vinegar> = [],
+  must: Ml = 0,
+  evaporated: Ml = 0,
+  // How the year went, for the claims to read. It's never worked out.
+  pours: ProofOnly<List<Pour>> = proof_only([]),
+}
 
 pub fn Stock.taste(self, at: Size) -> Tasting { grading.taste(@cellar.casks[at].contents, @stars) }
 
@@ -46,17 +56,33 @@ pub fn Stock.taste_oldest(self) -> Tasting { @taste(@cellar.foot()) }
 
 // A plan that asks for more than a cask can spare gets the whole bottles that it can.
 pub fn Stock.chores(self, plan: Plan) -> List<Chore> {
+  claim is_agenda(result, self, plan)
+
   foot = @cellar.foot()
   var taps: List<Tap> = [Tap { at: foot, bottles: plan.bottles }]
   if plan.tap is some(tap) and tap.at < foot { taps.push(tap) }
 
   var chores = List<Chore>()
-  for tap in taps {
+  for done, tap in taps {
+    invariant are_bottlings(chores, @cellar.casks, plan, chores.size)
+    invariant chores.size == taps[..done].count(it => bottled_from(@cellar.casks, plan, it.at) > 0)
+
     bottles = min(tap.bottles, bottles_in(@cellar.casks[tap.at]))
     if bottles > 0 { chores.push(:bottle(tap.at, bottles * bottle_ml)) }
   }
 
-  for at in reverse 1..=foot { chores.push(:top_up(at)) }
+  spec batches = chores.size
+  prove batches == tapped(@cellar.casks, plan).size
+  for at in reverse 1..@cellar.casks.size {
+    invariant chores.size == batches + @cellar.casks.size - at
+    invariant are_bottlings(chores, @cellar.casks, plan, batches)
+    invariant every i in batches..chores.size {
+      chores[i] is :top_up(place) and place == batches + foot - i
+    }
+
+    chores.push(:top_up(at))
+  }
+
   if plan.most_must > 0 {
     chores.push(:fill(@stars.size, plan.most_must * ml_per_liter))
   }
@@ -66,14 +92,23 @@ pub fn Stock.chores(self, plan: Plan) -> List<Chore> {
 }
 
 pub fn Stock.work_year(edit self, plan: Plan, weather: Weather) -> Yield {
+  claim is_year(old self, plan, result, @cellar)
+  claim @stars == old @stars + [plan.grapes.stars_after(weather)]
+
   var made = Yield {}
-  for chore in @chores(plan) {
+  chores = @chores(plan)
+  for done, chore in chores {
+    invariant made.pours.map(pour => pour.chore) == chores[..done]
+    invariant is_unbroken(old @cellar, made.pours) and is_report_of(made, made.pours)
+    invariant @cellar == cellar_after(old @cellar, made.pours, made.pours.size)
+
     moved = @cellar.work(chore)
+    made.pours = proof_only(made.pours + [Pour { chore, moved, cellar: @cellar }])
     match chore {
       :bottle(_, _) => made.batches.push(moved)
       :top_up(_) => {}
-      :fill(_, _) => made.must = moved.volume()
-      :rest => made.evaporated = moved.volume()
+      :fill(_, _) => made.must += moved.volume()
+      :rest => made.evaporated += moved.volume()
     }
   }
 
@@ -86,8 +121,14 @@ pub data Pour { chore: Chore, moved: Vinegar, cellar: Cellar }
 
 // Goes through a year's chores on a copy, so that each can be shown.
 pub fn Stock.rehearse(self, plan: Plan) -> List<Pour> {
+  claim is_course(self, plan, result)
+
   var cellar = @cellar, pours = List<Pour>()
-  for chore in @chores(plan) {
+  chores = @chores(plan)
+  for done, chore in chores {
+    invariant pours.map(pour => pour.chore) == chores[..done]
+    invariant is_unbroken(@cellar, pours) and cellar == cellar_after(@cellar, pours, pours.size)
+
     moved = cellar.work(chore)
     pours.push(Pour { chore, moved, cellar })
   }

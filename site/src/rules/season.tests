@@ -94,3 +94,13 @@ test "whatever is done, what the years report adds up to what the casks hold" (s
     expect stock.cellar.casks.sum(cask => cask.volume()) == expected
   }
 }
+
+test "the year that's shown is the year that's worked, to the milliliter" (plans: List<Plan>) {
+  var stock = inherited_stock()
+  for plan in plans {
+    shown = stock.rehearse(plan)
+    made = stock.work_year(plan, :fair)
+    expect shown.last()?.cellar == stock.cellar
+    expect shown[..made.batches.size].map(pour => pour.moved) == made.batches
+  }
+}
