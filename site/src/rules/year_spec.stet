@@ -3,6 +3,7 @@
 import ./cask { Cask, ml_in, over_tap, room_in }
 import ./cellar { Cellar, Chore, did }
 import ./season { Plan, Pour, Stock, Yield }
+import ./vinegar { Vinegar }
 
 // Whether `made` is a true report of a year's work, which left the cellar as `after`.
 pub spec fn is_year(before: Stock, plan: Plan, made: Yield, after: Cellar) -> Bool {
@@ -30,11 +31,21 @@ pub spec fn cellar_after(start: Cellar, pours: [Pour], count: Int) -> Cellar {
 
 // The batches are the very vinegar that the bottling moved, with none added or left out.
 pub spec fn is_report_of(made: Yield, pours: [Pour]) -> Bool {
-  made.batches == pours.filter(pour => pour.chore is :bottle(_, _)).map(pour => pour.moved)
-    and made.must
-      == pours.sum(pour => if pour.chore is :fill(_, _) { pour.moved.harvests.sum() } else { 0 })
-    and made.evaporated
-      == pours.sum(pour => if pour.chore is :rest { pour.moved.harvests.sum() } else { 0 })
+  made.batches == batches_in(pours)
+    and made.must == must_in(pours)
+    and made.evaporated == vapor_in(pours)
+}
+
+pub spec fn batches_in(pours: [Pour]) -> [Vinegar] {
+  pours.filter(pour => pour.chore is :bottle(_, _)).map(pour => pour.moved)
+}
+
+pub spec fn must_in(pours: [Pour]) -> Int {
+  pours.sum(pour => if pour.chore is :fill(_, _) { pour.moved.harvests.sum() } else { 0 })
+}
+
+pub spec fn vapor_in(pours: [Pour]) -> Int {
+  pours.sum(pour => if pour.chore is :rest { pour.moved.harvests.sum() } else { 0 })
 }
 
 // First the bottling. Then each cask is topped up, from the foot upward, and the top one gets any
