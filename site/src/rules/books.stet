@@ -1,6 +1,6 @@
 // One year's page in the family's account book.
 import ./calendar { Year }
-import ./grading { Seal, Stars, Tasting }
+import ./grading { Seal, Stars, Tasting, is_tasting_of }
 import ./hopes { Order }
 import ./season { bottle_ml }
 import ./vinegar { Ml, Vinegar }
@@ -25,7 +25,17 @@ pub fn sell_all(batches: [Vinegar], stars: [Stars]) -> List<Sale> {
     }
   }
 
+  claim are_sales_of(result, batches, stars)
+
   batches.map(batch => sell(batch, stars))
+}
+
+pub spec fn are_sales_of(sales: [Sale], batches: [Vinegar], stars: [Stars]) -> Bool {
+  sales.size == batches.size and every i, sale in sales {
+    sale.contents == batches[i]
+      and sale.year == calendar.founding_year + stars.size
+      and is_tasting_of(sale.tasting, sale.contents, stars)
+  }
 }
 
 pub fn Sale.bottles(self) -> Int { @contents.volume() / bottle_ml }
@@ -36,7 +46,18 @@ pub fn bottle_price(seal: Seal, year: Year) -> Lire {
 
 pub fn Sale.price(self) -> Lire { bottle_price(@tasting.seal(), @year) }
 
-pub fn Sale.takings(self) -> Lire { @bottles() * @price() }
+pub fn Sale.takings(self) -> Lire {
+  claim result == owed_for(self)
+
+  @bottles() * @price()
+}
+
+// Each whole bottle earns that year's price for the best seal that its points reach.
+spec fn owed_for(sale: Sale) -> Int {
+  points = sale.tasting.age_points + sale.tasting.grape_points + sale.tasting.wood_points
+  best = Seal.all.filter(seal => points >= seal.from).last() else Seal.plain
+  sale.contents.harvests.sum() / 100 * (best.price * calendar.era_of(sale.year).prices / 100)
+}
 
 pub data Entry {
   year: Year,
@@ -54,8 +75,16 @@ pub data Entry {
 pub fn Entry.bottles(self) -> Int { @sales.sum(sale => sale.bottles()) }
 
 pub fn Entry.balance(self) -> Lire {
+  claim result == balance_of(self)
+
   income = @sales.sum(sale => sale.takings()) + @filled.sum(order => order.bonus)
   income - @grapes - @household - @interest
+}
+
+pub spec fn balance_of(entry: Entry) -> Int {
+  entry.sales.sum(owed_for)
+    + entry.filled.sum(order => order.bonus)
+    - (entry.grapes + entry.household + entry.interest)
 }
 
 pub fn interest_on(purse: Lire) -> Lire { max(-purse, 0) * interest_percent / 100 }

@@ -1,6 +1,6 @@
 // The whole game: a cellar, a purse, and the family that hands them on.
 import json { Json }
-import ./books { Entry, Lire }
+import ./books { Entry, Lire, are_sales_of, balance_of }
 import ./calendar { Year }
 import ./cask { Liters, gave, ml_in, ml_per_liter, over_tap }
 import ./cellar { Cellar, has_same_account }
@@ -8,9 +8,10 @@ import ./family { Keeper }
 import ./grapes { Weather }
 import ./hopes { Order, Wish }
 import ./legacy { Legacy }
-import ./season { Plan, Stock }
+import ./season { Plan, Stock, Yield }
 import ./vinegar { Vinegar }
 import ./woods { Wood }
+import ./year_spec { is_year }
 
 pub const most_casks = 8
 
@@ -141,6 +142,8 @@ pub data Outcome { stock: Stock, entry: Entry, purse: Lire }
 
 // What a year would bring. The page shows this beforehand, and `work_year` then makes it so.
 pub fn House.outcome_of(self, plan: Plan) -> Outcome {
+  claim is_outcome(self, plan, result)
+
   var stock = @stock
   made = stock.work_year(plan, @weather())
   sales = books.sell_all(made.batches, @stock.stars)
@@ -159,6 +162,22 @@ pub fn House.outcome_of(self, plan: Plan) -> Outcome {
   Outcome { stock, entry, purse: @purse + entry.balance() }
 }
 
+// Whether the entry records a true year in the cellar, and the purse has gained just what it shows.
+spec fn is_outcome(house: House, plan: Plan, outcome: Outcome) -> Bool {
+  (before, entry) = (house.stock, outcome.entry)
+  is_recorded = any made: Yield {
+    is_year(before, plan, made, outcome.stock.cellar)
+      and are_sales_of(entry.sales, made.batches, before.stars)
+      and entry.must == made.must
+      and entry.evaporated == made.evaporated
+  }
+
+  is_recorded
+    and outcome.stock.stars == before.stars + [plan.grapes.stars_after(house.weather())]
+    and entry.grapes == (entry.must * plan.grapes.price_after(house.weather()) + 999) / 1000
+    and outcome.purse == house.purse + balance_of(entry)
+}
+
 pub fn House.is_ruined_by(self, purse: Lire) -> Bool { purse < -@keeper.credit() }
 
 fn House.work(edit self, plan: Plan, years: Years) {
@@ -168,7 +187,16 @@ fn House.work(edit self, plan: Plan, years: Years) {
   }
 }
 
+// Whether `after` is one year on from `before`, and has that year's entry added to its books.
+spec fn is_year_later(before: House, plan: Plan, after: House) -> Bool {
+  entry = after.entries.last() else return false
+  after.entries == before.entries + [entry]
+    and is_outcome(before, plan, Outcome { stock: after.stock, entry, purse: after.purse })
+}
+
 fn House.work_year(edit self, plan: Plan) {
+  claim is_year_later(old self, plan, self)
+
   Outcome { stock, entry, purse } = @outcome_of(plan)
   (@stock, @purse, @habit) = (stock, purse, plan.routine())
   @entries.push(entry)
