@@ -9,8 +9,9 @@ import ./grapes { Weather }
 import ./hopes { Order, Wish }
 import ./legacy { Legacy }
 import ./season { Plan, Stock, Yield }
-import ./vinegar { Vinegar }
+import ./vinegar { Harvest, Vinegar }
 import ./woods { Wood }
+import ./year_promises
 import ./year_spec { is_year }
 
 pub const most_casks = 8
@@ -37,6 +38,23 @@ pub type House {
   pub readonly granted: List<Wish> = [],
   pub readonly legacies: List<Legacy> = [],
 }
+  // Whatever is done, the sales in the books gain exactly what is bottled, harvest by harvest.
+  claim every method {
+    every harvest: Harvest { unbooked(self, harvest) == unbooked(old self, harvest) }
+  }
+  // The cellar and the purse that wait for an heir are those that the parent was judged on.
+  claim if @stage is :handing_over {
+    @legacies.last() is some(left) and left.stock == @stock and left.purse == @purse
+  }
+
+// What has been bottled but is in no sale, as the founder's bottles aren't.
+spec fn unbooked(house: House, harvest: Harvest) -> Int {
+  house.stock.cellar.bottled.ml_of(harvest) - house.entries.sum(entry => sold_of(entry, harvest))
+}
+
+spec fn sold_of(entry: Entry, harvest: Harvest) -> Int {
+  entry.sales.sum(sale => sale.contents.ml_of(harvest))
+}
 
 pub fn House.new(seed: Int) -> House { House { seed, stock: season.inherited_stock() } }
 
@@ -46,7 +64,27 @@ pub fn House.weather(self) -> Weather { grapes.weather_in(@year(), @seed) }
 
 // Returns false if the move isn't allowed now.
 pub fn House.play(edit self, move: Move) -> Bool {
+  claim result == old @allows(move)
   claim result or identical(self, old self)
+
+  // A keeper can always work, and the books only ever gain pages.
+  claim if move is :work(_, years) and old @stage is :working {
+    result and old @entries.size < @entries.size <= old @entries.size + years
+  }
+
+  claim if result and move is :work(plan, 1) { is_year_later(old self, plan, self) }
+  claim (old @entries).is_prefix_of(@entries)
+
+  // A cask or a wish costs its price, and a wish doesn't touch the cellar.
+  claim if result and move is :buy_cask(wood, liters) {
+    is_set_up(old @stock.cellar, wood, liters, @stock.cellar)
+      and @stock.cellar.casks.size <= 8
+      and @purse == old @purse - cask_price(wood, liters)
+  }
+
+  claim if result and move is :grant(wish) {
+    @stock == old @stock and @purse == old @purse - wish.cost
+  }
 
   // The heir inherits the very cellar that was left, and the purse or the debt.
   claim if move is :take_keys { identical(@stock, old @stock) and @purse == old @purse }
@@ -96,6 +134,8 @@ pub fn House.open_wishes(self) -> List<Wish> {
 }
 
 fn House.grant(edit self, wish: Wish) {
+  proved require @stage is :working
+
   @purse -= wish.cost
   @granted.push(wish)
 }
@@ -103,6 +143,8 @@ fn House.grant(edit self, wish: Wish) {
 pub fn cask_price(wood: Wood, liters: Liters) -> Lire { wood.price * (liters + 20) / 2 }
 
 fn House.buy_cask(edit self, wood: Wood, liters: Liters) {
+  proved require @stage is :working
+
   @purse -= cask_price(wood, liters)
   set_up_cask(edit @stock.cellar, wood, liters)
 }
@@ -147,6 +189,8 @@ pub fn House.outcome_of(self, plan: Plan) -> Outcome {
   var stock = @stock
   made = stock.work_year(plan, @weather())
   sales = books.sell_all(made.batches, @stock.stars)
+  proof year_promises.the_account_agrees(@stock, plan, made, stock.cellar)
+  prove sales.map(sale => sale.contents) == made.batches
   entry = Entry {
     year: @year(),
     sales,
@@ -173,6 +217,10 @@ spec fn is_outcome(house: House, plan: Plan, outcome: Outcome) -> Bool {
   }
 
   is_recorded
+    and (every harvest: Harvest {
+      outcome.stock.cellar.bottled.ml_of(harvest)
+        == before.cellar.bottled.ml_of(harvest) + sold_of(entry, harvest)
+    })
     and outcome.stock.stars == before.stars + [plan.grapes.stars_after(house.weather())]
     and entry.grapes == (entry.must * plan.grapes.price_after(house.weather()) + 999) / 1000
     and outcome.purse == house.purse + balance_of(entry)
@@ -181,8 +229,17 @@ spec fn is_outcome(house: House, plan: Plan, outcome: Outcome) -> Bool {
 pub fn House.is_ruined_by(self, purse: Lire) -> Bool { purse < -@keeper.credit() }
 
 fn House.work(edit self, plan: Plan, years: Years) {
+  proved require @stage is :working
+  claim old @entries.size < @entries.size <= old @entries.size + years
+  claim (old @entries).is_prefix_of(@entries)
+  claim if years == 1 { is_year_later(old self, plan, self) }
+
   @work_year(plan)
-  for _ in 1..years {
+  for done in 1..years {
+    invariant old @entries.size < @entries.size <= old @entries.size + done
+    invariant (old @entries).is_prefix_of(@entries)
+    invariant if done == 1 { is_year_later(old self, plan, self) }
+
     if @stage is :working { @work_year(plan.routine()) }
   }
 }
@@ -195,6 +252,7 @@ spec fn is_year_later(before: House, plan: Plan, after: House) -> Bool {
 }
 
 fn House.work_year(edit self, plan: Plan) {
+  proved require @stage is :working
   claim is_year_later(old self, plan, self)
 
   Outcome { stock, entry, purse } = @outcome_of(plan)
@@ -203,8 +261,8 @@ fn House.work_year(edit self, plan: Plan) {
   if @is_ruined_by(purse) {
     @stage = :ruined
   } else if @year() > @keeper.last_year() {
-    @stage = if @keeper.heir() is none { :finished } else { :handing_over }
     @legacies.push(@legacy())
+    @stage = if @keeper.heir() is none { :finished } else { :handing_over }
   }
 }
 
