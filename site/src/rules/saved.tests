@@ -7,6 +7,7 @@ import ./cask
 import ./grading { Seal }
 import ./grapes { Vineyard }
 import ./hopes { Order, Wish }
+import ./house { cask_price }
 import ./vinegar { Vinegar }
 import ./woods { Wood }
 
@@ -93,4 +94,35 @@ test "a save gets a cask only in a size that the cooper makes" {
   }
 
   expect made == [10, 15, 25, 40, 60, 80, 100]
+}
+
+// A game is short unless it's played well, so these moves carry on from partway through a good one.
+type Opening = Int where 0 <= it <= 117
+
+test "any moves leave a house that keeps the game's rules, and that loads again" (
+  opening: Opening,
+  moves: List<Move>,
+) {
+  var game = json.decode<Saved>(century)
+  game.moves = game.moves[..opening] + moves
+  expect json.decode<Saved>(json.encode(game)) == game
+
+  house = game.replay()
+  casks = house.stock.cellar.casks
+  expect casks.size <= 8 and casks.all(it => cask.sizes.has(it.liters))
+  expect house.entries.map(entry => entry.year)
+    == List.filled_by(house.year() - 1901, i => 1901 + i)
+  expect house.year() <= 2001
+  if house.stage is :working { expect Int(house.keeper) == (house.year() - 1901) / 20 }
+  expect (house.stage is :ruined) == (house.purse < -6 * house.keeper.household)
+
+  // No hope is met twice.
+  orders = house.entries.flat_map(entry => entry.filled)
+  expect Set.of(orders).size == orders.size and Set.of(house.granted).size == house.granted.size
+
+  // The purse has what the books say, less what went on casks and wishes.
+  price_of_all = casks.sum(it => cask_price(it.wood, it.liters))
+  price_of_inherited = 880 + 300 + 225 + 245
+  spent = price_of_all - price_of_inherited + house.granted.sum(wish => wish.cost)
+  expect house.purse == 600 + house.entries.sum(entry => entry.balance()) - spent
 }
