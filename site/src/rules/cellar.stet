@@ -169,12 +169,10 @@ fn Cellar.rest(edit self) -> Vinegar {
 
   var lost = Vinegar()
   for at in 0..@casks.size {
-    invariant @casks.size == old @casks.size
     invariant every i in 0..at { has_rested(old @casks[i], @casks[i]) }
     invariant every i in at..@casks.size { @casks[i] == old @casks[i] }
     invariant lost.harvests.sum() == (old @casks)[..at].sum(years_loss)
     invariant is_blend(@evaporated, old @evaporated, lost)
-    invariant @bought == old @bought and @bottled == old @bottled
 
     lost.mix_in(@rest_cask(at))
   }

@@ -237,8 +237,6 @@ fn House.work(edit self, plan: Plan, years: Years) {
   @work_year(plan)
   for done in 1..years {
     invariant old @entries.size < @entries.size <= old @entries.size + done
-    invariant (old @entries).is_prefix_of(@entries)
-    invariant if done == 1 { is_year_later(old self, plan, self) }
 
     if @stage is :working { @work_year(plan.routine()) }
   }

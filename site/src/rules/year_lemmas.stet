@@ -52,7 +52,6 @@ proof fn after_topping_up(before: Stock, plan: Plan, pours: [Pour], reached: Int
     prove last.chore is :top_up(at) and at == reached
     casks_after(before.cellar, pours, count - 1)
     was = cellar_after(before.cellar, pours, count - 1).casks
-    prove 0 <= bottled_from(casks, plan, reached - 1) <= over_tap(casks[reached - 1])
     prove over_tap(was[reached - 1])
       == over_tap(casks[reached - 1]) - bottled_from(casks, plan, reached - 1)
     prove room_in(was[reached])
@@ -87,7 +86,6 @@ proof fn account_after(start: Cellar, pours: [Pour], now: Int, count: Int) {
   if count > 0 {
     account_after(start, pours, now, count - 1)
     last = pours[count - 1]
-    prove pours[..count] == pours[..count - 1] + [last]
     prove did(cellar_after(start, pours, count - 1), last.chore, last.moved, after)
   }
 }

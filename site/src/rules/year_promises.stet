@@ -90,10 +90,6 @@ pub proof fn the_account_agrees(before: Stock, plan: Plan, made: Yield, after: C
 
   claim after.evaporated.harvests.sum() == before.cellar.evaporated.harvests.sum() + made.evaporated
 
-  prove every pour in made.pours {
-    if pour.chore is :fill(harvest, _) { harvest == before.stars.size }
-  }
-
   account_after(before.cellar, made.pours, before.stars.size, made.pours.size)
 }
 
