@@ -61,6 +61,10 @@ test "a house that sells nothing runs up interest, and is sold by the bank" {
   expect house.stage == :ruined
 }
 
+test "the bank lends its limit, and not a lira more" {
+  expect not House(4).is_ruined_by(-1800) and House(4).is_ruined_by(-1801)
+}
+
 fn house_in(year: Year) -> House {
   var house = House(4)
   while house.year() < year { _ = house.play(:work(usual, 1)) }

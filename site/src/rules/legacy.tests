@@ -32,6 +32,24 @@ test "stripping the upper casks loses that laurel, however good the oldest is" {
   expect left.score_left() >= Keeper.elvira.aim and not left.is_well_kept()
 }
 
+// One 10 L cask of three-star vinegar that has touched no wood. At 28 years, it scores just 60.
+fn one_cask_left(ml: Size, years: Size, purse: Lire) -> Legacy {
+  var cellar = Cellar(:oak, 10)
+  _ = cellar.work(:fill(0, ml))
+  stock = Stock { cellar, stars: List.filled(years, 3) }
+  Legacy { keeper: :elvira, score_found: 556, stock, purse, bottles: 0, orders: [], wishes: [] }
+}
+
+test "the cellar's laurel needs the aim, three quarters and no debt, and no more than that" {
+  expect one_cask_left(7500, 28, 0).score_left() == 600
+  expect one_cask_left(7500, 28, 0).is_well_kept()
+  expect not one_cask_left(7499, 28, 0).is_well_kept()
+  expect not one_cask_left(7500, 27, 0).is_well_kept()
+  expect not one_cask_left(7500, 28, -1).is_well_kept()
+}
+
+expect Keeper.all.map(keeper => keeper.aim) == [600, 700, 800, 850, 910]
+
 expect after_twenty_years(100, sparing).name() == "Elvira the Thirsty"
 
 test "a careful player lasts the century, whatever the weather" {
