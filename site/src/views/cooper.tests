@@ -34,6 +34,11 @@ test "a new cask keeps the planned draw, but takes out a tap whose cask may have
   expect tab.texts(css(".reckoning dt"))[..2] == ["12 Red seal at ₤20", "Grapes"]
 }
 
+test "a save that buys a 37 L cask opens without it, and isn't charged for it" {
+  tab = games.open_save(`{"seed": 4, "moves": [{"buy_cask": ["chestnut", 37]}]}`)
+  expect tab.count(css(".plaque")) == 4 and tab.texts(css(".purse")) == ["₤600"]
+}
+
 test "the cooper has nothing for full stairs" {
   expect games.open_careful_game(1970).is_disabled("The stairs are full")
 }

@@ -39,6 +39,16 @@ test "a bottle on the shelf lists and draws the mixture that its cask had that y
   expect (depth - F64(in_cask[0]) * 90.0 / 13_950.0).abs() < 0.02
 }
 
+test "a younger cask's batch is shelved beside the oldest's, with its own harvests and grade" {
+  plan = season.Plan { ..season.founders_plan, tap: season.Tap { at: 0, bottles: 100 } }
+  tab = games.open_after([:work(plan, 1)])
+  expect tab.texts(css(".shelf button")) == ["1901", "1901"]
+  tab.click("Pickling of 1901")
+  expect tab.is_visible("The 100 bottles sold at ₤2 each.")
+  expect tab.is_visible("25 harvests in 10,000 ml")
+  expect tab.texts(css(".verdict > *")) == ["25.2", "Pickling"]
+}
+
 test "a new cask at the top has nothing to taste" {
   tab = games.open_after([:buy_cask(:chestnut, 100)])
   tab.click("Taste cask 1, the 100 L chestnut")
