@@ -29,28 +29,67 @@ The game is saved in the browser. Undo goes back as far as the day that the keep
 - The stairs hold eight casks, in order of size, and none is ever sold or moved. The one at the foot
   is called the oldest. A new one is filled from the cask above it, as far as that can spare.
 - The taste of a wood belongs to the vinegar, and travels down the stairs with it.
+- The cooper makes casks of 10, 15, 25, 40, 60, 80 and 100 liters. A saved move that the rules refuse,
+  such as one that buys another size, is skipped without a notice, and the rest of the save loads.
 
 ## What's proved
 
-These hold for every call that returns. That nothing panics is only tested.
+These hold for every call that returns.
 
 - **A transfer takes each harvest in proportion,** to within less than a milliliter, and the shares
   add up to exactly what was taken. That covers bottling, topping up and evaporation.
+- **Years in wood travel with the vinegar.** A draw takes them in proportion, to within one
+  milliliter's year, and neither a draw nor a mix makes or loses any. A year in a cask adds one year,
+  in that cask's wood alone.
 - **Every milliliter is accounted for.** For each harvest, what was bought equals what's in the
-  casks, plus what was bottled, plus what evaporated.
+  casks, plus what was bottled, plus what evaporated. Each chore enters what it moved in its own
+  column, and leaves the other columns and the other casks alone.
 - **No cask exceeds its capacity.** A top-up stops only when the cask is full, or when the one above
   has nothing over its tap.
 - **No work in the cellar empties a cask,** and only evaporation takes one below a quarter full.
-- **Each batch is graded by its own contents,** and gets the best-paid seal that its score reaches.
-  The sums that make up a score, and the money that's paid for it, are only tested.
-- **Taking the keys changes neither the cellar nor the purse.** A refused move changes nothing, and
-  no cask or wish is bought on credit.
+- **A year bottles first, tops up every cask from the foot upward, adds the must, and rests each cask
+  exactly once.** It draws the bottles that the plan asks for, or else the whole ones over the tap.
+  Each batch is a fair sample of its cask as the year began, and each cask ends at the level that
+  the plan calls for, to the milliliter.
+- **The batches that are graded, paid for and booked are the very vinegar that left the casks.**
+  Whatever the move, the books gain exactly what's bottled, and their earlier pages never change.
+- **Each batch is graded by its own contents.** Its age, stars and points are those that "How to play"
+  describes. No score is under 0 or over 100, and no blend passes for older than its oldest harvest.
+- **Each bottle earns the price of the best seal that its score reaches.** The grapes that are paid
+  for are the must that went in, and a year changes the purse by just what its page shows.
+- **A new cask takes its place by size,** comes in one of the cooper's sizes, and holds just what the
+  cask above it could spare. The other casks and the account are unchanged. A ninth is refused.
+- **The heir gets the very cellar and purse that the parent was judged on.** A refused move changes
+  nothing, a keeper at work is never refused a year, and no cask or wish is bought on credit.
+
+### Where the proofs stop
+
+- They take the tables as given: each wood's loss and strength, the seals, the cooper's sizes, every
+  price, and the weather with the stars that it gives.
+- They add up a year's page, but don't say which orders it fills, or what the household and the
+  interest cost. Nor do they say that a cask or a wish which can be afforded is allowed.
+- Each year of **Work on** is a proved year. That the later ones drop the tap and the limit on must,
+  and how many there are, is only tested.
+- They allow a share to be rounded either way. So they show that the animation does the year's chores
+  in order, but only a test shows that it matches the year to the milliliter.
+- They end at the books. The shelf, the ledger and all else that's drawn or saved is only tested.
+
+Two things are checked at run time wherever they aren't proved: that a chore names a cask that
+exists, and that a draw asks for no more than there is. A save's numbers are checked against their
+ranges as it's read. That nothing panics is only tested.
 
 ## What's only tested
 
-The order of a year's chores, how the taste of wood travels, scores, prices, orders, wishes, laurels,
-ruin and the forecast are tested by examples. A scripted player finishes the century in six different
-runs of weather, with 15 to 21 laurels. Nobody has yet shown that all 25 can be won in one game.
+Prices, orders, wishes, laurels, ruin and the forecast are tested by examples, which try both sides
+of each order's terms, of the bank's limit and of the cellar's laurel. Generated games check that no
+hope is met twice, and that the purse agrees with the books. A scripted player finishes the century in
+six different runs of weather, with 15 to 21 laurels, and one of the fixed saves has 23. Nobody has
+yet shown that all 25 can be won in one game.
+
+**A saved game goes on loading as the same house.** site/src/rules/saves/ has three fixed saves, each
+beside a record of its house: every year's books, and every cask's harvests and woods. Between them
+they use every wood, size, vineyard, seal, order and wish. If one fails, people's games have changed
+too, so mend the rules and don't record it again.
 
 **Heavy selling lasts for about twenty years,** and only a trace is left after thirty. These are the
 points that the oldest cask is behind, after selling 100 bottles a year in place of 45:
@@ -61,15 +100,17 @@ points that the oldest cask is behind, after selling 100 bottles a year in place
 | 20, with four casks   |          15.4 |            5.2 |            1.2 |            0.1 |
 | 5, with eight casks   |           4.5 |            2.2 |            1.3 |            0.5 |
 
-All that the page draws and saves is only tested. Page tests read back its figures and drawings, and
-try Undo, two tabs, a damaged save, a phone's screen and random play.
+Page tests read back the page's figures and drawings. They try Undo, two tabs, a tab that has missed
+another's move, a fixed save, a damaged save, a phone's screen and random play.
 
 ## The code
 
 - site/src/rules/ has the rules, with no vars or views. They build on each other in this order:
-  shares, vinegar, cask, cellar, season and house.
+  shares, vinegar, cask, cellar, season and house. year_spec says what a year has to do, and
+  year_promises what follows from that. Neither of those two is ever run.
 - site/src/game.stet has the state. A save is a seed and a list of moves, which are replayed through
-  the rules. So a change to prices or scoring also changes the games that people have saved.
+  the rules. So a change to prices or scoring would change the games that people have saved, which
+  the fixed saves are there to catch.
 - site/src/views/ has the views, with their styles and tests beside them.
 
 The page uses Stet's look, icons, dialog, tabs, tooltips and data_table. It leaves out these parts:
