@@ -68,8 +68,8 @@ These hold for every call that returns.
   price, and the weather with the stars that it gives.
 - They add up a year's page, but don't say which orders it fills, or what the household and the
   interest cost. Nor do they say that a cask or a wish which can be afforded is allowed.
-- Each year of **Work on** is a proved year. That the later ones drop the tap and the limit on must,
-  and how many there are, is only tested.
+- Of **Work on**, they cover each year, and the totals of its bottles and money. How many years it
+  works, and that it does nothing more than repeat the plan's routine, is only tested.
 - They allow a share to be rounded either way. So they show that the animation does the year's chores
   in order, but only a test shows that it matches the year to the milliliter.
 - They end at the books. The shelf, the ledger and all else that's drawn or saved is only tested.

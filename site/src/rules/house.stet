@@ -52,6 +52,8 @@ spec fn unbooked(house: House, harvest: Harvest) -> Int {
   house.stock.cellar.bottled.ml_of(harvest) - house.entries.sum(entry => sold_of(entry, harvest))
 }
 
+spec fn earned(house: House) -> Int { house.entries.sum(balance_of) }
+
 spec fn sold_of(entry: Entry, harvest: Harvest) -> Int {
   entry.sales.sum(sale => sale.contents.ml_of(harvest))
 }
@@ -72,8 +74,11 @@ pub fn House.play(edit self, move: Move) -> Bool {
     result and old @entries.size < @entries.size <= old @entries.size + years
   }
 
-  claim if result and move is :work(plan, 1) { is_year_later(old self, plan, self) }
   claim (old @entries).is_prefix_of(@entries)
+
+  // However many years are worked, the purse gains just what their pages show.
+  claim if result and move is :work(plan, 1) { is_year_later(old self, plan, self) }
+  claim if move is :work(_, _) { @purse - earned(self) == old @purse - earned(old self) }
 
   // A cask or a wish costs its price, and a wish doesn't touch the cellar.
   claim if result and move is :buy_cask(wood, liters) {
@@ -232,11 +237,13 @@ fn House.work(edit self, plan: Plan, years: Years) {
   proved require @stage is :working
   claim old @entries.size < @entries.size <= old @entries.size + years
   claim (old @entries).is_prefix_of(@entries)
+  claim @purse - earned(self) == old @purse - earned(old self)
   claim if years == 1 { is_year_later(old self, plan, self) }
 
   @work_year(plan)
   for done in 1..years {
     invariant old @entries.size < @entries.size <= old @entries.size + done
+    invariant @purse - earned(self) == old @purse - earned(old self)
 
     if @stage is :working { @work_year(plan.routine()) }
   }
