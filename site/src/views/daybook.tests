@@ -1,4 +1,5 @@
 import test_tabs { css, open_tab }
+import ./games
 
 with test_tabs
 
@@ -75,4 +76,19 @@ test "a debt costs eight percent" {
   // That's 600, less 300 twice, and 6.75 liters of must at 22 and then at 19. Hail makes it 30.
   expect tab.texts(css(".purse")) == ["−₤278"]
   expect tab.texts(css(".reckoning dd")) == ["−₤203", "−₤300", "−₤22", "−₤803"]
+}
+
+test "a draw that the cask can't meet this year is still shown, since Work on keeps to it" {
+  tab = games.open_in(1905)
+  tab.click("Buy a cask")
+  tab.click("Buy for ₤315")
+  tab.type(draw, "100")
+  for _ in 0..2 { tab.click("Work the year") }
+  tab.click("Pay ₤800")
+  shown = tab.texts(css(".slider b"))[0]
+
+  tab.click("Work on to 1910")
+  tab.click("Red seal of 1908")
+  expect tab.is_visible("The 95 bottles sold at ₤20 each.")
+  expect shown == "19 of 100"
 }
