@@ -92,3 +92,16 @@ test "a draw that the cask can't meet this year is still shown, since Work on ke
   expect tab.is_visible("The 95 bottles sold at ₤20 each.")
   expect shown == "19 of 100"
 }
+
+test "whatever came before, the page shows the year that's worked and the routine that's kept" {
+  tab = games.open_after(games.drawn_moves(each(0..games.drawn_games)))
+  readings = tab.texts(css(".slider b"))
+  draws = readings[0].words().list().filter_map(word => word.to_int())
+  grapes = Vineyard.all.filter(it => tab.is_checked(css("input[value={it.name}]")))
+
+  tab.click("Work the year")
+  house = games.saved_by(tab).replay()
+  entry = house.entries[house.entries.size - 1]
+  expect draws.first() == entry.bottles() and readings[1] == words.liters(entry.must)
+  expect draws.last() == Int(house.habit.bottles) and grapes == [house.habit.grapes]
+}

@@ -1,10 +1,13 @@
 // Opens the page partway through a game.
 import json
+import random
 import test_tabs { BrowserTab, open_tab }
+import ../rules/cask
+import ../rules/grapes { Vineyard }
 import ../rules/house { Move }
 import ../rules/players
 import ../rules/saved { Saved }
-import ../rules/season
+import ../rules/season { Plan, Tap }
 
 pub fn open_save(text: Str) -> BrowserTab {
   tab = open_tab("/")
@@ -21,4 +24,35 @@ pub fn open_in(year: Int) -> BrowserTab {
 
 pub fn open_careful_game(until: Int) -> BrowserTab {
   open_after(players.careful_moves(Saved {}.seed, until))
+}
+
+pub fn saved_by(tab: BrowserTab) -> Saved {
+  json.decode<Saved>(tab.stored(:local, "vinegar-stairs") else panic("nothing is saved"))
+}
+
+// A page takes seconds to open, so a test tries this many drawn games, and not the usual hundreds.
+pub const drawn_games = 8
+
+// A few reckless years from 1906, with new casks, heavy draws and short must. The keeper is still
+// at work after them.
+pub fn drawn_moves(seed: Int) -> List<Move> {
+  var rng = random.new(seed), moves = List.filled(5, Move.work(season.founders_plan, 1))
+  var house = Saved { moves }.replay()
+  for _ in 0..=rng.below(6) {
+    plan = Plan {
+      bottles: rng.below(120),
+      grapes: Vineyard.all[rng.below(3)],
+      most_must: rng.below(30),
+      tap: Tap { at: rng.below(3), bottles: rng.below(400) },
+    }
+
+    if house.is_ruined_by(house.outcome_of(plan).purse) { continue }
+    var turn: List<Move> = [:work(plan, 1)]
+    if rng.below(3) == 0 { turn.push(:buy_cask(:chestnut, cask.sizes[rng.below(7)])) }
+    for move in turn {
+      if house.play(move) { moves.push(move) }
+    }
+  }
+
+  moves
 }
