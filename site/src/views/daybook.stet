@@ -24,14 +24,21 @@ view Draw() {
   live cellar = game.house.stock.cellar
   live most = bottles_in(@cellar.casks[@cellar.foot()])
   live bottles = min(game.plan.bottles, @most)
+  live is_short = @bottles < game.plan.bottles
 
   <Slider
     label="Bottles from the oldest cask"
     amount={@bottles}
     most={@most}
-    reading="{@bottles}"
+    reading={if @is_short { "{@bottles} of {game.plan.bottles}" } else { "{@bottles}" }}
     on.slide={game.revise(Plan { ..game.plan, bottles: value })}
   />
+  if @is_short {
+    <small>
+      "The cask can spare no more this year. "
+      "Later years will draw up to {game.plan.bottles}, unless you change the draw."
+    </small>
+  }
 }
 
 view YoungerCask() {

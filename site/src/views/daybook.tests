@@ -85,12 +85,12 @@ test "a draw that the cask can't meet this year is still shown, since Work on ke
   tab.type(draw, "100")
   for _ in 0..2 { tab.click("Work the year") }
   tab.click("Pay ₤800")
-  shown = tab.texts(css(".slider b"))[0]
+  expect tab.texts(css(".slider b"))[0] == "19 of 100"
+  expect tab.has_text(css(".paper"), "Later years will draw up to 100, unless")
 
   tab.click("Work on to 1910")
   tab.click("Red seal of 1908")
   expect tab.is_visible("The 95 bottles sold at ₤20 each.")
-  expect shown == "19 of 100"
 }
 
 test "whatever came before, the page shows the year that's worked and the routine that's kept" {
