@@ -1,4 +1,7 @@
+import json
 import test_tabs { css, open_tab }
+import ../rules/players
+import ../rules/saved { Saved }
 import ./games
 
 with test_tabs
@@ -61,4 +64,25 @@ test "thinking better of a new game keeps the old one" {
   tab.click("New game")
   tab.click("Cancel")
   expect tab.texts(css(".year")) == ["1905"]
+}
+
+test "the question of the keys is withdrawn if another tab changes the cellar" {
+  tab = games.open_in(1921)
+  tab.click("Give Tullio the keys")
+  expect tab.is_visible("Hand it on")
+
+  other = open_tab("/")
+  other.click("Undo")
+  other.type("Bottles from the oldest cask", "100")
+  other.click("Work the year")
+  expect not tab.is_visible("Hand it on") and not tab.is_disabled("Undo")
+}
+
+test "beginning again in a tab that has missed forty years doesn't erase them" {
+  tab = open_tab("/")
+  theirs = json.encode(Saved { moves: players.careful_moves(Saved {}.seed, 1942) })
+  tab.store(:local, "vinegar-stairs", theirs, is_heard: false)
+  tab.click("New game")
+  tab.click("Begin again")
+  expect tab.texts(css(".year")) == ["1942"] and tab.stored(:local, "vinegar-stairs") == theirs
 }
