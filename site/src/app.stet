@@ -11,6 +11,9 @@ import ./views/masthead { Masthead }
 import ./views/outlook { Outlook }
 import ./views/stairs { Stairs }
 
+// Nothing writes to the browser's storage but `save`, which looks for another tab's moves first.
+claim never uses Storage.set except [game.save]
+
 view Page() {
   <div class="page dark">
     <Masthead/>

@@ -1,0 +1,31 @@
+import json
+import test_tabs
+import ./views/games
+
+with test_tabs
+
+// Every way to change the game: a year in which it's offered, and the buttons to press.
+const changes: List<(Int, List<Text>)> = [
+  (1901, ["Work the year"]),
+  (1901, ["Work on to 1903"]),
+  (1901, ["Buy a cask", "Buy for ₤315"]),
+  (1907, ["Pay ₤800"]),
+  (1902, ["Undo"]),
+  (1921, ["Give Tullio the keys", "Hand it on"]),
+  (1902, ["New game", "Begin again"]),
+]
+
+test "a choice that was made about one game never changes another" {
+  (year, buttons) = changes[each(0..changes.size)]
+  tab = games.open_in(year)
+  theirs = json.encode(Saved { ..games.saved_by(tab), seed: 2 })
+  for button in buttons[..buttons.size - 1] { tab.click(button) }
+  last = buttons[buttons.size - 1]
+  expect tab.is_visible(last)
+
+  // A tab that hears of their game shows it at once. Only an open question is about the old one.
+  is_heard = last is "Hand it on" | "Begin again" and each(false, true)
+  tab.store(:local, "vinegar-stairs", theirs, is_heard: is_heard)
+  if tab.is_visible(last) { tab.click(last) }
+  expect tab.stored(:local, "vinegar-stairs") == theirs
+}
