@@ -10,11 +10,12 @@ var draft: Plan? = none
 
 live slot = storage.slot("vinegar-stairs", Saved {}, on.outside_change: start_afresh())
 
-pub live house = @slot.value.replay()
+pub live current = @slot.value
+pub live house = @current.replay()
 pub live plan = @draft else @house.habit
 pub live outcome = @house.outcome_of(@plan)
 pub live is_save_unreadable = @slot.is_unreadable
-pub live can_undo = @slot.value.can_undo()
+pub live can_undo = @current.can_undo()
 
 fn start_afresh() {
   playback.stop()
@@ -36,26 +37,26 @@ pub fn play(move: Move) {
     :grant(_) | :take_keys => @draft
   }
 
-  save(@slot.value.moves + [move])
+  save(Saved { ..@current, moves: @current.moves + [move] })
 }
 
 // Taking back a year brings back its plan too, ready to be corrected.
 pub fn undo() {
   if not @can_undo { return }
   playback.stop()
-  var moves = copy @slot.value.moves
+  var moves = copy @current.moves
   @draft = if moves.pop() is some(:work(undone, _)) { undone } else { none }
-  save(moves)
+  save(Saved { ..@current, moves })
 }
 
 pub fn begin_again() {
   start_afresh()
-  @slot.set(Saved { seed: Random.below(1_000_000) })
+  save(Saved { seed: Random.below(1_000_000) })
 }
 
 // If another tab has just moved, this one's choice was about a house that has gone, so it's
 // dropped.
-fn save(moves: List<Move>) {
-  seen = @slot.value
-  @slot.change(newest => if newest == seen { newest.moves = moves })
+fn save(changed: Saved) {
+  seen = @current
+  @slot.change(newest => if newest == seen { newest = changed })
 }

@@ -29,3 +29,11 @@ test "a choice that was made about one game never changes another" {
   if tab.is_visible(last) { tab.click(last) }
   expect tab.stored(:local, "vinegar-stairs") == theirs
 }
+
+test "a new game replaces a damaged save, whose text is kept" {
+  tab = games.open_save("not a save")
+  tab.click("New game")
+  tab.click("Begin again")
+  expect games.saved_by(tab).moves.is_empty() and games.saved_by(tab) != Saved {}
+  expect tab.stored(:local, "vinegar-stairs.unread") == "not a save"
+}

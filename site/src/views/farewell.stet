@@ -10,19 +10,6 @@ import ./words
 pub view Handover() {
   live keeper = game.house.keeper
 
-  action hand_over() {
-    skip if running
-
-    detail = "After this, nothing that {@keeper.title} did can be undone."
-    if await dialog.confirm(
-      "Is the cellar as you want to leave it?",
-      detail: detail,
-      accept: "Hand it on",
-    ) {
-      game.play(:take_keys)
-    }
-  }
-
   <Letter title="The keys change hands">
     <LastKeeper/>
     if @keeper.heir() is some(heir) {
@@ -71,6 +58,19 @@ pub view Ruin() {
   </Letter>
 }
 
+action hand_over() {
+  skip if running
+
+  detail = "After this, nothing that {game.house.keeper.title} did can be undone."
+  if await dialog.confirm(
+    "Is the cellar as you want to leave it?",
+    detail: detail,
+    accept: "Hand it on",
+  ) {
+    game.play(:take_keys)
+  }
+}
+
 pub action start_over() {
   skip if running
 
@@ -83,6 +83,14 @@ pub action start_over() {
   ) {
     game.begin_again()
   }
+}
+
+// Each question is about the game as it stood, so it's withdrawn if another tab changes that.
+task withdraw_questions {
+  restart on game.current
+
+  hand_over.stop()
+  start_over.stop()
 }
 
 view Letter(title: Str, children: view()) {
