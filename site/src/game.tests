@@ -37,3 +37,10 @@ test "a new game replaces a damaged save, whose text is kept" {
   expect games.saved_by(tab).moves.is_empty() and games.saved_by(tab) != Saved {}
   expect tab.stored(:local, "vinegar-stairs.unread") == "not a save"
 }
+
+test "taking back a cask keeps the draw that was planned" {
+  tab = games.open_in(1901)
+  tab.type("Bottles from the oldest cask", "12")
+  for button in ["Buy a cask", "Buy for ₤315", "Undo"] { tab.click(button) }
+  expect tab.value("Bottles from the oldest cask") == "12"
+}
