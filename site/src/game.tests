@@ -1,5 +1,6 @@
 import json
-import test_tabs
+import test_tabs { css }
+import ./rules/season { Tap }
 import ./views/games
 
 with test_tabs
@@ -43,4 +44,26 @@ test "taking back a cask keeps the draw that was planned" {
   tab.type("Bottles from the oldest cask", "12")
   for button in ["Buy a cask", "Buy for ₤315", "Undo"] { tab.click(button) }
   expect tab.value("Bottles from the oldest cask") == "12"
+}
+
+test "whatever is done and then undone, the plan is as it was" {
+  tab = games.open_in(1907)
+  tab.type("Bottles from the oldest cask", "12")
+  tab.type("Tap a younger cask", "Also tap the 25 L chestnut (Kitchen)")
+  tab.click(css("input[value=old_vines]"))
+  tab.type("Must for the top cask", "3")
+
+  steps: List<List<Text>> = [["Work the year"], ["Pay ₤800"], ["Buy a cask", "Buy for ₤315"]]
+  done: List<Size> = each([0], [1], [2], [0, 1], [1, 0], [0, 2], [2, 0])
+  for step in done {
+    for button in steps[step] { tab.click(button) }
+  }
+
+  for _ in done { tab.click("Undo") }
+  tab.click("Work the year")
+
+  // Buying a cask takes out that year's tap, since it moves the others.
+  tap: Tap? = if done[0] == 2 { none } else { Tap { at: 2, bottles: 20 } }
+  expect games.saved_by(tab).moves[6..]
+    == [Move.work(Plan { bottles: 12, grapes: :old_vines, most_must: 3, tap }, 1)]
 }
