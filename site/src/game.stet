@@ -32,8 +32,7 @@ pub fn play(move: Move) {
   if move is :work(worked, 1) { playback.show(@house.stock, worked) } else { playback.stop() }
   @draft = match move {
     :work(_, _) => none
-    // A new cask moves the others, so the tap might be left in the wrong one.
-    :buy_cask(_, _) => Plan { ..@plan, tap: none }
+    :buy_cask(_, _) => without_tap(@plan)
     :grant(_) | :take_keys => @draft
   }
 
@@ -45,9 +44,17 @@ pub fn undo() {
   if not @can_undo { return }
   playback.stop()
   var moves = copy @current.moves
-  @draft = if moves.pop() is some(:work(undone, _)) { undone } else { none }
+  @draft = match moves.pop() {
+    some(:work(undone, _)) => undone
+    some(:buy_cask(_, _)) => without_tap(@plan)
+    else => @draft
+  }
+
   save(Saved { ..@current, moves })
 }
+
+// A cask that comes or goes moves the others, so the tap might be left in the wrong one.
+fn without_tap(planned: Plan) -> Plan { Plan { ..planned, tap: none } }
 
 pub fn begin_again() {
   start_afresh()

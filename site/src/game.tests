@@ -39,11 +39,14 @@ test "a new game replaces a damaged save, whose text is kept" {
   expect tab.stored(:local, "vinegar-stairs.unread") == "not a save"
 }
 
-test "taking back a cask keeps the draw that was planned" {
+test "taking back a cask keeps the planned draw, but takes out a tap whose cask may have moved" {
   tab = games.open_in(1901)
   tab.type("Bottles from the oldest cask", "12")
-  for button in ["Buy a cask", "Buy for ₤315", "Undo"] { tab.click(button) }
+  for button in ["Buy a cask", "Buy for ₤315"] { tab.click(button) }
+  tab.type("Tap a younger cask", "Also tap the 25 L chestnut (Kitchen)")
+  tab.click("Undo")
   expect tab.value("Bottles from the oldest cask") == "12"
+  expect tab.value("Tap a younger cask") == ""
 }
 
 test "whatever is done and then undone, the plan is as it was" {
