@@ -42,3 +42,12 @@ test "a save that buys a 37 L cask opens without it, and isn't charged for it" {
 test "the cooper has nothing for full stairs" {
   expect games.open_careful_game(1970).is_disabled("The stairs are full")
 }
+
+test "the cooper doesn't promise to fill a cask from one that has little to spare" {
+  tab = games.open_after([:buy_cask(:chestnut, 40)])
+  tab.click("Buy a cask")
+  tab.click(css("input[value='40']"))
+
+  // The oak had 58.2 liters, gave 40, and keeps 15.
+  expect tab.has_text(css(".placing"), "below the 60 L oak, which can spare only 3.2 L for it")
+}
