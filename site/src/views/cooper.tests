@@ -51,3 +51,31 @@ test "the cooper doesn't promise to fill a cask from one that has little to spar
   // The oak had 58.2 liters, gave 40, and keeps 15.
   expect tab.has_text(css(".placing"), "below the 60 L oak, which can spare only 3.2 L for it")
 }
+
+test "in any cellar, the cooper says where each size will stand and what it will hold" {
+  tab = games.open_after(games.drawn_moves(each(0..games.drawn_games)))
+  before = games.saved_by(tab).replay().stock.cellar
+  tab.click("Buy a cask")
+  for size in cask.sizes {
+    tab.click(css("input[value='{size}']"))
+    var after = copy before
+    house.set_up_cask(edit after, :cherry, size)
+    at = after.casks.find_where(it => it.wood is :cherry) else panic("it wasn't set up")
+    held = after.casks[at].volume()
+    if at == 0 {
+      expect tab.has_text(css(".placing"), "at the top, and you'll need to buy {size} L")
+      continue
+    }
+
+    expect tab.has_text(css(".placing"), "below the {words.cask_name(after.casks[at - 1])}")
+    promise = if held == size * 1000 {
+      "be filled from it"
+    } else if held == 0 {
+      "can spare nothing"
+    } else {
+      "can spare only {words.liters(held)}"
+    }
+
+    expect tab.has_text(css(".placing"), promise)
+  }
+}
