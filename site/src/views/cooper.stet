@@ -2,7 +2,7 @@
 import icons { Icon }
 import widgets/dialog
 import ../game
-import ../rules/cask { Liters }
+import ../rules/cask { Liters, ml_per_liter }
 import ../rules/cellar { Cellar }
 import ../rules/forecast
 import ../rules/grading
@@ -90,8 +90,14 @@ fn placing(cellar: Cellar, liters: Liters) -> Text {
     return "It will stand at the top, and you'll need to buy {liters} L of must to fill it."
   }
 
-  above = words.cask_name(cellar.casks[at - 1])
-  "It will stand below the {above} and be filled from it, which pulls younger vinegar down."
+  above = cellar.casks[at - 1]
+  place = "It will stand below the {words.cask_name(above)}"
+  if above.spare() >= liters * ml_per_liter {
+    return "{place} and be filled from it, which pulls younger vinegar down."
+  }
+
+  spare = if above.spare() == 0 { "nothing" } else { "only {words.liters(above.spare())}" }
+  "{place}, which can spare {spare} for it now. Filling it will pull younger vinegar down."
 }
 
 fn with_cask(take stock: Stock, wood: Wood, liters: Liters) -> Stock {
