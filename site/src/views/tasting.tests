@@ -54,3 +54,12 @@ test "a new cask at the top has nothing to taste" {
   tab.click("Taste cask 1, the 100 L chestnut")
   expect tab.is_visible("It's new, and nothing has been poured into it yet.")
 }
+
+test "each harvest's milliliters can be read without a pointer, and add up to the whole" {
+  tab = open_tab("/")
+  tab.press_in("Taste cask 4, the 15 L mulberry", "enter")
+  shown = tab.texts(css(".shares small"))
+    .filter_map(it => it.replace(",", "").strip_suffix(" ml")?.to_int())
+  expect shown.sum() == 13_950
+  expect shown == season.inherited_stock().cellar.casks[3].contents.harvests.map(ml => Int(ml))
+}
