@@ -51,3 +51,20 @@ test "random play never breaks the page, early on or around a handover" {
   set_time_limit(120s)
   games.open_in(each(1901, 1907, 1920)).run_random_steps(80)
 }
+
+test "no screen keeps a tooltip where the keyboard can't reach it" {
+  out_of_reach = css("[data-tip]:not(button):not([tabindex='0'])")
+  tab = games.open_in(each(1902, 1921))
+  expect tab.count(css("[data-tip]")) > 0
+  for record in ["The ledger", "The family", "The shelf"] {
+    tab.click(record)
+    expect tab.count(out_of_reach) == 0
+  }
+
+  for sheet in ["How to play", "Buy a cask", "Taste cask 1, the 60 L oak", "Red seal of 1901"] {
+    if tab.is_disabled(sheet) { continue }
+    tab.press_in(sheet, "enter")
+    expect (tab.count(css("dialog")), tab.count(out_of_reach)) == (1, 0)
+    tab.press("escape")
+  }
+}
