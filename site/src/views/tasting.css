@@ -30,7 +30,7 @@
 ul {
   grid-column: 1 / -1;
   display: grid;
-  grid-template-columns: repeat(auto-fill, minmax(76px, 1fr));
+  grid-template-columns: repeat(auto-fill, minmax(134px, 1fr));
   gap: 1px 6px;
   margin: 0;
   padding: 0;
@@ -38,6 +38,7 @@ ul {
   list-style: none;
 }
 li { margin: 0; white-space: nowrap }
+li small { font-size: inherit }
 
 @media (max-width: 700px) {
   .notes { grid-template-columns: 84px minmax(0, 1fr); column-gap: 14px }

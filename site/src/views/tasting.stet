@@ -59,8 +59,9 @@ view Mixture(parts: List<Layer>, whole: Ml, now: Harvest) {
   </div>
   <ul class="shares" aria-label="Each harvest's share">
     for part in parts {
-      <li data-tip={words.ml(part.ml)}>
-        "{calendar.year_of(part.harvest)} "<b>{words.share(part.ml, whole)}</b>
+      <li>
+        "{calendar.year_of(part.harvest)} "<b>{words.share(part.ml, whole)}</b>" "
+        <small class="muted">{words.ml(part.ml)}</small>
       </li>
     }
   </ul>

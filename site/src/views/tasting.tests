@@ -25,7 +25,7 @@ test "a bottle on the shelf lists and draws the mixture that its cask had that y
 
   in_cask = season.inherited_stock().cellar.casks[3].contents.harvests
   for harvest, row in tab.texts(css(".shares li")) {
-    percent = row.strip_prefix("{1876 + harvest} ")?.strip_suffix("%")?.to_float()
+    percent = row.cut_text("% ").0.strip_prefix("{1876 + harvest} ")?.to_float()
       else panic("a row is misspelled")
     expect (percent - F64(in_cask[harvest]) / 139.5).abs() < 0.08
   }
