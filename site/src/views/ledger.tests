@@ -42,3 +42,10 @@ test "undoing the harvest that is being followed stops following it" {
   tab.click("Undo")
   expect tab.count(css(".remainder")) == 0 and tab.value("Follow a harvest") == ""
 }
+
+test "a harvest that was followed in one game isn't followed in the next" {
+  tab = games.open_in(1902)
+  tab.type("Follow a harvest", "Harvest of 1901")
+  for button in ["New game", "Begin again", "Work the year"] { tab.click(button) }
+  expect tab.value("Follow a harvest") == ""
+}

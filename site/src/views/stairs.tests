@@ -1,4 +1,5 @@
 import test_tabs { css, open_tab, wait }
+import ./games
 
 with test_tabs
 
@@ -54,4 +55,12 @@ test "a cask is drawn as full as it is, by area" {
   // That leaves a quarter, which fills a circle of radius 82 to 33.1 below its center.
   surface = tab.attribute(css(".barrel.wood-oak .layer:first-child"), "style") else ""
   expect surface.contains("translateY(33.1px)")
+}
+
+test "the tasting of a cask that another tab took back doesn't open again by itself" {
+  tab = games.open_after([:buy_cask(:cherry, 15)])
+  tab.click("Taste cask 5, the 15 L mulberry")
+  open_tab("/").click("Undo")
+  for button in ["Buy a cask", "Buy for ₤315"] { tab.click(button) }
+  expect tab.count(css("dialog")) == 0
 }
