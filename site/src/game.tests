@@ -70,3 +70,20 @@ test "whatever is done and then undone, the plan is as it was" {
   expect games.saved_by(tab).moves[6..]
     == [Move.work(Plan { bottles: 12, grapes: :old_vines, most_must: 3, tap }, 1)]
 }
+
+test "nothing that was chosen in a game shows once that game has gone, or if it comes back" {
+  tab = games.open_after([:work(season.founders_plan, 1), :buy_cask(:cherry, 15)])
+  ours = json.encode(games.saved_by(tab))
+  choice =
+    each("Taste cask 5, the 15 L mulberry", "Red seal of 1901", "Buy a cask", "Follow a harvest")
+  if choice == "Follow a harvest" { tab.type(choice, "Harvest of 1901") } else { tab.click(choice) }
+  chosen = css("dialog, .remainder")
+  expect tab.count(chosen) == 1
+
+  // This house bought nothing, sold nothing and was ruined.
+  idle = Move.work(Plan { bottles: 0, grapes: :plain, most_must: 0 }, 5)
+  for text in [json.encode(Saved { moves: [idle, idle] }), ours] {
+    tab.store(:local, "vinegar-stairs", text)
+    expect tab.count(chosen) == 0
+  }
+}
