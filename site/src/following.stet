@@ -11,4 +11,11 @@ pub live harvest = if @chosen is some(wanted) and game.house.stock.cellar.bought
   none
 }
 
+// Otherwise it would be followed again as soon as its year was worked.
+task forget_lost_harvest {
+  run while @harvest is none
+
+  @chosen = none
+}
+
 pub fn follow(wanted: Harvest?) { @chosen = wanted }

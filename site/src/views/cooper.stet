@@ -17,6 +17,13 @@ pub view CooperButton() {
   var is_open = false
   live can_buy = game.house.stage is :working and game.house.has_free_step()
 
+  // Another tab can fill the stairs, or end the keeper's time.
+  task close_shop {
+    run while not @can_buy
+
+    @is_open = false
+  }
+
   <button class="primary" disabled={not @can_buy} on.click={@is_open = true}>
     <Icon name={icons.hammer}/>
     if game.house.has_free_step() { "Buy a cask" } else { "The stairs are full" }

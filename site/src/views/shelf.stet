@@ -11,6 +11,13 @@ pub view Shelf() {
   var chosen: Sale? = none
   live sales = game.house.entries.flat_map(entry => entry.sales)
 
+  // Another tab can undo the year that the bottle is from.
+  task close_tasting {
+    restart on game.current
+
+    @chosen = none
+  }
+
   if @sales.is_empty() {
     <p class="muted">
       "The shelf is bare. Work a year, and a bottle from each batch will be shown here."

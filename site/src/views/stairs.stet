@@ -24,6 +24,13 @@ pub view Stairs() {
   live casks = playback.showing?.cellar().casks else @stock.cellar.casks
   live places = steps_for(@stock.cellar.casks)
 
+  // After another tab's move, that place may have a different cask, or none.
+  task close_tasting {
+    restart on game.current
+
+    @tasted = none
+  }
+
   <section class="stairs" aria-label="The cellar">
     <svg viewBox="0 0 {scene_width} {scene_height}">
       <defs><BarrelDefs/><BottleDefs/><StoneDefs/></defs>
