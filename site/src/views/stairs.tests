@@ -64,3 +64,11 @@ test "the tasting of a cask that another tab took back doesn't open again by its
   for button in ["Buy a cask", "Buy for ₤315"] { tab.click(button) }
   expect tab.count(css("dialog")) == 0
 }
+
+test "a new cask isn't given a score of nothing while its first must goes in" {
+  tab = games.open_after([:buy_cask(:chestnut, 100)])
+  tab.click("Work the year")
+  wait(2500ms)
+  expect tab.count(css(".current .kettle")) == 1
+  expect tab.texts(css(".plaque .score")) == ["25.2", "39.3", "46.4", "55.6"]
+}
