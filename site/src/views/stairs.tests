@@ -1,4 +1,5 @@
 import test_tabs { css, open_tab, wait }
+import ../rules/cask
 import ./games
 
 with test_tabs
@@ -71,4 +72,15 @@ test "a new cask isn't given a score of nothing while its first must goes in" {
   wait(2500ms)
   expect tab.count(css(".current .kettle")) == 1
   expect tab.texts(css(".plaque .score")) == ["25.2", "39.3", "46.4", "55.6"]
+}
+
+test "with a new cask of any size, the plaques read as they did until the year has been shown" {
+  tab = games.open_after([:buy_cask(:chestnut, cask.sizes[each(0..cask.sizes.size)])])
+  before = tab.texts(css(".plaque"))
+  tab.click("Work the year")
+  expect tab.count(css(".playing")) == 1
+  while tab.count(css(".playing")) == 1 {
+    expect tab.texts(css(".plaque")) == before
+    wait(480ms)
+  }
 }
