@@ -2,7 +2,6 @@
 import ../game
 import ../playback
 import ../rules/cask { Cask }
-import ../rules/grading { Tasting }
 import ../rules/season { Stock }
 import ./barrel { Barrel, BarrelDefs }
 import ./bottle { BottleDefs }
@@ -68,7 +67,7 @@ view CaskOnStep(cask: Cask, stock: Stock, at: Size, step: Step, on.taste) {
     <g transform="translate({step.x} {step.center_y()}) scale({step.radius / 100.0})">
       <Barrel cask={cask} now={stock.stars.size}/>
     </g>
-    <Plaque cask={cask} tasting={stock.taste(at)} step={step}/>
+    <Plaque stock={stock} at={at} step={step}/>
   </g>
 }
 
@@ -118,7 +117,10 @@ view Stone(right: F64, floor: F64) {
   <rect class="tread" x="-4" y={floor} width={right + 8.0} height="7" rx="3"/>
 }
 
-view Plaque(cask: Cask, tasting: Tasting, step: Step) {
+view Plaque(stock: Stock, at: Size, step: Step) {
+  cask = stock.cellar.casks[at]
+  tasting = stock.taste(at)
+
   <g class="plaque" transform="translate({step.x} {step.floor})">
     if cask.volume() > 0 {
       <g class="score seal-{tasting.seal().name}">
