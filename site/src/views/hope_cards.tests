@@ -1,4 +1,6 @@
 import test_tabs { css }
+import ../rules/house { Move }
+import ../rules/season { Plan }
 import ./games
 
 with test_tabs
@@ -25,4 +27,18 @@ test "a wish is paid for once, even by a double click" {
   tab.double_click("Pay ₤800")
   expect tab.texts(css(".purse")) == [words.lire(purse - 800)]
   expect tab.texts(css(".hope.met p")) == ["The children slept dry."]
+}
+
+test "a house that the bank has sold isn't told that its plan fills an order" {
+  sparing = Move.work(Plan { bottles: 35, grapes: :hillside }, 5)
+  lavish = Move.work(Plan { bottles: 35, grapes: :old_vines }, 1)
+  tab = games.open_after([
+    :buy_cask(:cherry, 10),
+    sparing,
+    sparing,
+    :buy_cask(:chestnut, 100),
+    lavish,
+  ])
+  expect tab.is_visible("The bank sells the house") and tab.texts(css(".year")) == ["1912"]
+  expect tab.texts(css(".hope p"))[2] == "30 bottles, Red seal or better, 2 years in cherry. +₤800"
 }
