@@ -1,5 +1,6 @@
 import test_tabs { css }
 import ../rules/house { Move }
+import ../rules/saved { Saved }
 import ../rules/season { Plan }
 import ./games
 
@@ -41,4 +42,19 @@ test "a house that the bank has sold isn't told that its plan fills an order" {
   ])
   expect tab.is_visible("The bank sells the house") and tab.texts(css(".year")) == ["1912"]
   expect tab.texts(css(".hope p"))[2] == "30 bottles, Red seal or better, 2 years in cherry. +₤800"
+}
+
+test "however a keeper's time ends, each of the five hopes has been met or missed" {
+  // This keeper stops selling after so many years, and is ruined unless the twenty are nearly up.
+  good_years = each(0, 1, 4, 8, 18)
+  var house = Saved {}.replay(), moves = List<Move>()
+  while house.stage is :working {
+    bottles = if moves.size < good_years { 45 } else { 0 }
+    move = Move.work(Plan { bottles, grapes: :hillside }, 1)
+    expect house.play(move)
+    moves.push(move)
+  }
+
+  expect (house.stage is :ruined) == (good_years < 18)
+  expect games.open_after(moves).count(css(".hope.met, .hope.missed")) == 5
 }
