@@ -3,17 +3,20 @@ import icons { Icon }
 import ../game
 import ../rules/calendar { Year }
 import ../rules/hopes { Order, Wish }
+import ../rules/house { House }
 import ../rules/legacy
 import ./words
 
 type Standing = ahead | open | met | missed
 
-fn standing_of(from: Year, is_met: Bool, now: Year) -> Standing {
+fn standing_of(from: Year, is_met: Bool, house: House) -> Standing {
   if is_met {
     :met
-  } else if now < from {
+  } else if house.stage is not :working {
+    :missed
+  } else if house.year() < from {
     :ahead
-  } else if hopes.is_open(from, now) {
+  } else if hopes.is_open(from, house.year()) {
     :open
   } else {
     :missed
@@ -35,7 +38,7 @@ pub view HopeCards() {
 }
 
 view OrderCard(order: Order) {
-  live standing = standing_of(order.year, game.house.has_filled(order), game.house.year())
+  live standing = standing_of(order.year, game.house.has_filled(order), game.house)
 
   <Card standing={@standing} when={years_from(order.year)} title={order.buyer}>
     if @standing is :open and game.outcome.entry.filled.has(order) {
@@ -49,7 +52,7 @@ view OrderCard(order: Order) {
 }
 
 view WishCard(wish: Wish) {
-  live standing = standing_of(wish.year, game.house.granted.has(wish), game.house.year())
+  live standing = standing_of(wish.year, game.house.granted.has(wish), game.house)
 
   <Card standing={@standing} when={years_from(wish.year)} title={wish.title}>
     match @standing {
@@ -72,7 +75,7 @@ view WishCard(wish: Wish) {
 view HeirCard() {
   live keeper = game.house.keeper
   live standing = match game.house.legacies.get(Int(@keeper)) {
-    none => Standing.ahead
+    none => if game.house.stage is :working { Standing.ahead } else { Standing.missed }
     some(left) => if left.is_well_kept() { Standing.met } else { Standing.missed }
   }
 
