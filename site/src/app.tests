@@ -68,3 +68,9 @@ test "no screen keeps a tooltip where the keyboard can't reach it" {
     tab.press("escape")
   }
 }
+
+test "a save that loads without one of its casks says so" {
+  tab = games.open_save(`{"seed": 4, "moves": [{"buy_cask": ["juniper", 100]}]}`)
+  expect tab.count(css(".plaque")) == 4
+  expect tab.is_visible("Your saved game has loaded without 1 move that the rules don't allow.")
+}
