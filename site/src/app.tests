@@ -1,4 +1,6 @@
+import random
 import test_tabs { css, open_tab }
+import ./rules/house { Move }
 import ./views/games
 
 with test_tabs
@@ -73,4 +75,16 @@ test "a save that loads without one of its casks says so" {
   tab = games.open_save(`{"seed": 4, "moves": [{"buy_cask": ["juniper", 100]}]}`)
   expect tab.count(css(".plaque")) == 4
   expect tab.is_visible("Your saved game has loaded without 1 move that the rules don't allow.")
+}
+
+test "the page counts the refused moves of every kind in a save, wherever they are" {
+  seed = each(0..games.drawn_games)
+  var rng = random.new(seed), moves = games.drawn_moves(seed)
+  refused: List<Move> = [:take_keys, :grant(:violin), :buy_cask(:oak, 37)]
+  count = seed % 4
+  for move in refused[..count] { moves.insert(rng.below(moves.size + 1), move) }
+
+  notices = games.open_after(moves).texts(css(".page > .alert"))
+  expect notices.size == min(count, 1)
+  expect notices.all(notice => notice.contains("without {count} move"))
 }
