@@ -22,6 +22,12 @@ view Page() {
         "Your saved game couldn't be read, so this is a new one."
       </p>
     }
+    if game.refused_moves > 0 {
+      <p class="alert warning" role="alert">
+        "Your saved game has loaded without {game.refused_moves.with_noun("move")} "
+        "that the rules don't allow."
+      </p>
+    }
     <main class="desk">
       <div class="cellar-side">
         if game.house.entries.is_empty() { <FoundersNote/> }

@@ -11,7 +11,10 @@ var draft: Plan? = none
 live slot = storage.slot("vinegar-stairs", Saved {}, on.outside_change: start_afresh())
 
 pub live current = @slot.value
-pub live house = @current.replay()
+live replayed = @current.replay()
+
+pub live house = @replayed.house
+pub live refused_moves = @replayed.refused
 pub live plan = @draft else @house.habit
 pub live outcome = @house.outcome_of(@plan)
 pub live is_save_unreadable = @slot.is_unreadable

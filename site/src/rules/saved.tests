@@ -52,7 +52,7 @@ fn describe(house: House) -> List<Text> {
 test "a fixed save loads as the house that it always has" {
   (save, record) =
     each((century, century_record), (ruined, ruined_record), (unfinished, unfinished_record))
-  found = describe(json.decode<Saved>(save).replay())
+  found = describe(json.decode<Saved>(save).replay().house)
   for i, line in record.lines() { expect found.get(i) == line }
   expect found.size == record.lines().size
 }
@@ -89,7 +89,7 @@ test "the fixed saves have no refused move, and use every wood, size, grape, sea
 test "a save gets a cask only in a size that the cooper makes" {
   var made = List<Int>()
   for liters in 10..=100 {
-    house = Saved { moves: [:buy_cask(:chestnut, liters)] }.replay()
+    house = Saved { moves: [:buy_cask(:chestnut, liters)] }.replay().house
     if house != House(first_seed) { made.push(liters) }
   }
 
@@ -107,7 +107,7 @@ test "any moves leave a house that keeps the game's rules, and that loads again"
   game.moves = game.moves[..opening] + moves
   expect json.decode<Saved>(json.encode(game)) == game
 
-  house = game.replay()
+  house = game.replay().house
   casks = house.stock.cellar.casks
   expect casks.size <= 8 and casks.all(it => cask.sizes.has(it.liters))
   expect house.entries.map(entry => entry.year)

@@ -54,7 +54,7 @@ test "the cooper doesn't promise to fill a cask from one that has little to spar
 
 test "in any cellar, the cooper says where each size will stand and what it will hold" {
   tab = games.open_after(games.drawn_moves(each(0..games.drawn_games)))
-  before = games.saved_by(tab).replay().stock.cellar
+  before = games.saved_by(tab).replay().house.stock.cellar
   tab.click("Buy a cask")
   for size in cask.sizes {
     tab.click(css("input[value='{size}']"))

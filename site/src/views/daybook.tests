@@ -100,7 +100,7 @@ test "whatever came before, the page shows the year that's worked and the routin
   grapes = Vineyard.all.filter(it => tab.is_checked(css("input[value={it.name}]")))
 
   tab.click("Work the year")
-  house = games.saved_by(tab).replay()
+  house = games.saved_by(tab).replay().house
   entry = house.entries[house.entries.size - 1]
   expect draws.first() == entry.bottles() and readings[1] == words.liters(entry.must)
   expect draws.last() == Int(house.habit.bottles) and grapes == [house.habit.grapes]

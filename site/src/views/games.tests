@@ -37,7 +37,7 @@ pub const drawn_games = 8
 // at work after them.
 pub fn drawn_moves(seed: Int) -> List<Move> {
   var rng = random.new(seed), moves = List.filled(5, Move.work(season.founders_plan, 1))
-  var house = Saved { moves }.replay()
+  var house = Saved { moves }.replay().house
   for _ in 0..=rng.below(6) {
     plan = Plan {
       bottles: rng.below(120),

@@ -47,7 +47,7 @@ test "a house that the bank has sold isn't told that its plan fills an order" {
 test "however a keeper's time ends, each of the five hopes has been met or missed" {
   // This keeper stops selling after so many years, and is ruined unless the twenty are nearly up.
   good_years = each(0, 1, 4, 8, 18)
-  var house = Saved {}.replay(), moves = List<Move>()
+  var house = Saved {}.replay().house, moves = List<Move>()
   while house.stage is :working {
     bottles = if moves.size < good_years { 45 } else { 0 }
     move = Move.work(Plan { bottles, grapes: :hillside }, 1)
