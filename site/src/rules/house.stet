@@ -91,6 +91,24 @@ pub fn House.play(edit self, move: Move) -> Bool {
     @stock == old @stock and @purse == old @purse - wish.cost
   }
 
+  // A wish that's paid for is recorded, and nothing else gives or takes one.
+  claim if result and move is :grant(wish) {
+    @granted == old @granted + [wish]
+  } else {
+    @granted == old @granted
+  }
+
+  // Only work makes time pass, rates a harvest, writes in the books or judges a keeper.
+  claim if move is not :work(_, _) {
+    @stock.stars == old @stock.stars and @entries == old @entries and @legacies == old @legacies
+  }
+
+  // The keys can be taken just when they're offered. They go to the next in line, who can work.
+  claim if move is :take_keys { result == (old @stage is :handing_over) }
+  claim if result and move is :take_keys {
+    Int(@keeper) == Int(old @keeper) + 1 and @stage is :working
+  }
+
   // The heir inherits the very cellar that was left, and the purse or the debt.
   claim if move is :take_keys { identical(@stock, old @stock) and @purse == old @purse }
 
