@@ -1,3 +1,6 @@
+import ./hopes { Order, Wish }
+import ./players
+
 const usual = season.founders_plan
 
 fn house_in(year: Int, seed: Int) -> House {
@@ -26,4 +29,31 @@ test "a lull ends when the oldest cask loses its seal" {
   expect house.play(:work(greedy, quiet_years(house, greedy)))
   expect house.entries.last()?.oldest.seal() == :red
   expect house.stock.taste_oldest().seal() == :kitchen
+}
+
+type StartYear = Int where 1901 <= it <= 2000
+
+test "Work on is the plan and then its routine, and skips no year that needed the keeper" (
+  seed: u8,
+  year: StartYear,
+  plan: Plan,
+) {
+  var start = House(seed)
+  for move in players.careful_moves(seed, year) + [:take_keys] { _ = start.play(move) }
+  if start.stage is :ruined { return }
+
+  years = quiet_years(start, plan)
+  var at_once = copy start, stepped = copy start
+  expect at_once.play(:work(plan, years)) and stepped.play(:work(plan, 1))
+  for _ in 1..years {
+    now = stepped.year()
+    expect stepped.weather() != :hail
+    expect Order.all.all(it => not (it.year <= now <= it.year + 2) or stepped.has_filled(it))
+    expect Wish.all.all(it => not (it.year <= now <= it.year + 2) or stepped.granted.has(it))
+    expect stepped.stock.taste_oldest().seal() == start.stock.taste_oldest().seal()
+    expect stepped.play(:work(Plan { bottles: plan.bottles, grapes: plan.grapes }, 1))
+    expect stepped.purse >= 0
+  }
+
+  expect at_once == stepped
 }
