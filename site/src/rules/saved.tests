@@ -86,6 +86,15 @@ test "the fixed saves have no refused move, and use every wood, size, grape, sea
   for seal in Seal.all { expect sales.any(sale => sale.tasting.seal() == seal) }
 }
 
+// A search found these moves. They have the weather of everyone's first game.
+const every_laurel: Str = embed "saves/every_laurel.json"
+
+test "all twenty-five laurels can be won in one game" {
+  game = json.decode<Saved>(every_laurel)
+  Replay { house, refused } = game.replay()
+  expect (game.seed, refused, house.stage, house.laurels()) == (first_seed, 0, :finished, 25)
+}
+
 test "a save gets a cask only in a size that the cooper makes" {
   var made = List<Int>()
   for liters in 10..=100 {
