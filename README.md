@@ -10,6 +10,18 @@ It's written in Stet, whose pages are experimental. It has been tried only in Ch
     stet prove          # proves the claims
     stet test           # runs the tests, some of which need Chromium
 
+## Questions for the owner
+
+- **Should a harvest's last milliliters stay for good?** A share under half a milliliter of the oldest
+  harvest always rounds to nothing. Under the founder's plan, 8 ml of 1876 is in the casks from 1941
+  to the end, where exact shares would leave under 1 ml by 1941. The ending quotes such a trace.
+  Carrying each harvest's remainder to the next draw would clear it, and change every saved game.
+- **Is twenty years enough for "decades"?** That's how long heavy selling lasts, by the table below.
+  A longer effect needs slower casks, which would also change every saved game.
+- **Should more survive a crash or a reload?** Stet's guide says that a browser which is killed can
+  lose a minute of saves. Its `:unsent` area would keep them, but existing saves would have to move
+  there, out of an older build's sight. And a plan that hasn't been worked isn't saved at all.
+
 ## Playing
 
 Each autumn, choose how many bottles to draw and which grapes to buy, and press **Work the year**.

@@ -104,3 +104,14 @@ test "the year that's shown is the year that's worked, to the milliliter" (plans
     expect shown[..made.batches.size].map(pour => pour.moved) == made.batches
   }
 }
+
+// README.md quotes this, and asks whether it should be so.
+test "rounding keeps the last milliliters of the oldest harvest in the casks" {
+  var stock = inherited_stock(), held = List<Int>()
+  for year in 1..=100 {
+    _ = stock.work_year(founders_plan, :fair)
+    if year % 20 == 0 { held.push(stock.cellar.held(0)) }
+  }
+
+  expect held == [53, 8, 8, 8, 8]
+}
