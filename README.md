@@ -15,7 +15,7 @@ It's written in Stet, whose pages are experimental. It has been tried only in Ch
 - **Should a harvest's last milliliters stay for good?** A share under half a milliliter of the oldest
   harvest always rounds to nothing. Under the founder's plan, 8 ml of 1876 is in the casks from 1941
   to the end, where exact shares would leave under 1 ml by 1941. The ending quotes such a trace.
-  Carrying each harvest's remainder to the next draw would clear it, and change every saved game.
+  The alternative is to carry each remainder to the next draw, which would change every saved game.
 - **Is twenty years enough for "decades"?** That's how long heavy selling lasts, by the table below.
   A longer effect needs slower casks, which would also change every saved game.
 - **Should more survive a crash or a reload?** Stet's guide says that a browser which is killed can
@@ -31,18 +31,25 @@ orders, two for the family's wishes, and one for the cellar that's left to the h
 tempt you to sell, and the last asks you not to. Too much debt loses the house.
 
 The game is saved in the browser. Undo goes back as far as the day that the keeper took the keys.
+Tabs share one game. If one of them changes it, the others withdraw any open question or tasting,
+and a choice that's made in a tab which has fallen behind is dropped, even a new game.
 
 ## Where the brief was silent
 
 - A cask's last quarter is under its tap. Only evaporation takes it lower.
+- If the oldest cask can't meet the draw, it gives what it can, and the page reads "19 of 100".
+  Later years go back to the whole draw.
 - One younger cask may also be tapped each year, which is how a bottle can come from any cask.
 - A year's bottles from one cask are drawn as one batch, and are all alike. The batch is what's
-  graded, so rounding can put its score a little off its cask's. The plan shows the batch's grade.
+  graded, so rounding can put its score a few tenths off its cask's, and now and then across a
+  seal's line. The plan shows the batch's grade.
 - The stairs hold eight casks, in order of size, and none is ever sold or moved. The one at the foot
   is called the oldest. A new one is filled from the cask above it, as far as that can spare.
 - The taste of a wood belongs to the vinegar, and travels down the stairs with it.
 - The cooper makes casks of 10, 15, 25, 40, 60, 80 and 100 liters. A saved move that the rules refuse,
-  such as one that buys another size, is skipped without a notice, and the rest of the save loads.
+  such as one that buys 37 liters, is skipped with a notice, and the rest of the save loads.
+- A save that's damaged, or has a number outside its range, such as 5 liters, can't be read at all.
+  The page says so and starts a new game. The old text is kept under `vinegar-stairs.unread`.
 
 ## What's proved
 
@@ -73,13 +80,16 @@ These hold for every call that returns.
   cask above it could spare. The other casks and the account are unchanged. A ninth is refused.
 - **The heir gets the very cellar and purse that the parent was judged on.** A refused move changes
   nothing, a keeper at work is never refused a year, and no cask or wish is bought on credit.
+- **Only work makes time pass or writes in the books.** A wish that's paid for is recorded, and keys
+  that are on offer can always be taken, by the next in line.
 
 ### Where the proofs stop
 
 - They take the tables as given: each wood's loss and strength, the seals, the cooper's sizes, every
   price, and the weather with the stars that it gives.
 - They add up a year's page, but don't say which orders it fills, or what the household and the
-  interest cost. Nor do they say that a cask or a wish which can be afforded is allowed.
+  interest cost. Nor do they say that a cask or a wish which can be afforded is allowed, or when a
+  keeper's time ends.
 - Of **Work on**, they cover each year, and the totals of its bottles and money. How many years it
   works, and that it does nothing more than repeat the plan's routine, is only tested.
 - They allow a share to be rounded either way. So they show that the animation does the year's chores
@@ -88,15 +98,17 @@ These hold for every call that returns.
 
 Two things are checked at run time wherever they aren't proved: that a chore names a cask that
 exists, and that a draw asks for no more than there is. A save's numbers are checked against their
-ranges as it's read. That nothing panics is only tested.
+ranges as it's read. That nothing panics is only tested. The compiler checks that only `game.save`
+writes to storage, but that it spares another tab's moves is only tested.
 
 ## What's only tested
 
 Prices, orders, wishes, laurels, ruin and the forecast are tested by examples, which try both sides
 of each order's terms, of the bank's limit and of the cellar's laurel. Generated games check that no
-hope is met twice, and that the purse agrees with the books. A scripted player finishes the century in
-six different runs of weather, with 15 to 21 laurels, and one of the fixed saves has 23. Nobody has
-yet shown that all 25 can be won in one game.
+hope is met twice, that the purse agrees with the books, and that **Work on** skips no year that needs
+the keeper. A scripted player finishes the century in six different runs of weather, with 15 to 21
+laurels. saves/every_laurel.json wins all 25 in the first game's weather. In other weather, that may
+not be possible.
 
 **A saved game goes on loading as the same house.** site/src/rules/saves/ has three fixed saves, each
 beside a record of its house: every year's books, and every cask's harvests and woods. Between them
@@ -113,7 +125,8 @@ points that the oldest cask is behind, after selling 100 bottles a year in place
 | 5, with eight casks   |           4.5 |            2.2 |            1.3 |            0.5 |
 
 Page tests read back the page's figures and drawings. They try Undo, two tabs, a tab that has missed
-another's move, a fixed save, a damaged save, a phone's screen and random play.
+another's move, a fixed save, a damaged save, a phone's screen and random play. In drawn games, they
+compare what the daybook and the cooper say with what then happens.
 
 ## The code
 
