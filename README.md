@@ -10,29 +10,56 @@ It's written in Stet, whose pages are experimental. It has been tried only in Ch
     stet prove          # proves the claims
     stet test           # runs the tests, some of which need Chromium
 
-## Questions for the owner
-
-- **Should a harvest's last milliliters stay for good?** A share under half a milliliter of the oldest
-  harvest always rounds to nothing. Under the founder's plan, 8 ml of 1876 is in the casks from 1941
-  to the end, where exact shares would leave under 1 ml by 1941. The ending quotes such a trace.
-  The alternative is to carry each remainder to the next draw, which would change every saved game.
-- **Is twenty years enough for "decades"?** That's how long heavy selling lasts, by the table below.
-  A longer effect needs slower casks, which would also change every saved game.
-- **Should more survive a crash or a reload?** Stet's guide says that a browser which is killed can
-  lose a minute of saves. Its `:unsent` area would keep them, but existing saves would have to move
-  there, out of an older build's sight. And a plan that hasn't been worked isn't saved at all.
-
 ## Playing
 
 Each autumn, choose how many bottles to draw and which grapes to buy, and press **Work the year**.
-The long view shows where that plan leads over forty years. Buy casks in new woods, and choose any
-cask or shelved bottle to see its harvests. Each keeper can earn five laurels: two for buyers'
-orders, two for the family's wishes, and one for the cellar that's left to the heir. The first four
-tempt you to sell, and the last asks you not to. Too much debt loses the house.
+The long view shows where that plan leads, for the oldest cask and for the purse. Buy casks in new
+woods, and choose any cask, lot or shelved bottle to see its harvests. Each keeper can earn five
+laurels: two for buyers' orders, two for the family's wishes, and one for the cellar that's left to
+the heir. The first four tempt you to sell, and the last asks you not to. Too much debt loses the
+house.
 
 The game is saved in the browser. Undo goes back as far as the day that the keeper took the keys.
 Tabs share one game. If one of them changes it, the others withdraw any open question or tasting,
 and a choice that's made in a tab which has fallen behind is dropped, even a new game.
+
+## The rack
+
+- **Room.** It starts empty, with room for 60 bottles. A keeper at work can add 60 places for ₤600,
+  up to 300, and never on credit.
+- **Laying down.** The plan says how many of the oldest cask's bottles to lay down. They become that
+  year's lot, and earn nothing yet. No more are laid down than are drawn, or than fit after this
+  year's sales from the rack, and the rest are sold. The number carries over, like the draw.
+- **In glass,** nothing ages or evaporates. A lot shows the harvests and tasting of its whole batch.
+- **Selling.** The plan can sell any bottles from earlier lots, for this year only, at this year's
+  price for each seal. The shelf shows when and for what each batch's bottles sold.
+- **Orders** count all the suitable bottles that are sold in one year, fresh or racked. If the rack
+  can make up all that a plan lacks, the order's card offers to add just those bottles: the lowest
+  score first, and then the oldest lot.
+- **The family.** The heir inherits the rack and its room. It counts neither toward the cellar's
+  laurel nor with the bank. A farewell counts as sold only what that keeper sold.
+- **Work on** also stops when the rack has just become full and, while it holds any bottle, when
+  prices change.
+- **The long view** gives the purse when this keeper's time ends, or else the year in which the bank
+  sells the house. It keeps to this plan, assumes fair weather after this year, counts the orders
+  that the plan would fill, and buys no casks, room or wishes.
+
+Three things must always hold:
+
+- Every bottle drawn since 1901 is either in the rack or was sold and paid for exactly once, and the
+  rack never holds more than its room.
+- A racked bottle keeps the contents and grade that it was bottled with, and laying it down or
+  selling it changes no cask.
+- Every save from before the rack loads as the same house, with an empty rack.
+
+## Limits
+
+- **A harvest's last milliliters stay for good.** A share under half a milliliter of the oldest
+  harvest always rounds to nothing. Under the founder's plan, 8 ml of 1876 is in the casks from 1941
+  to the end, where exact shares would leave under 1 ml by 1941. The ending quotes such a trace.
+- **Heavy selling lowers the quality for about twenty years,** by the table below, and no longer.
+- **A crash or a reload can lose a little.** Stet's guide says that a browser which is killed can
+  lose a minute of saves. A plan that hasn't been worked isn't saved at all.
 
 ## Where the brief was silent
 
@@ -43,6 +70,11 @@ and a choice that's made in a tab which has fallen behind is dropped, even a new
 - A year's bottles from one cask are drawn as one batch, and are all alike. The batch is what's
   graded, so rounding can put its score a few tenths off its cask's, and now and then across a
   seal's line. The plan shows the batch's grade.
+- Selling from a crowded rack makes room, so more fresh bottles are laid down, and those no longer
+  count toward an order. The card's offer allows for that: it's the fewest that really fill the order.
+- The rack has "just become full" if it's full after a year and wasn't before it. A year that sells
+  from a full rack and fills it again doesn't stop **Work on**.
+- A saved plan that asks a lot for more than it has gets what there is, as with a cask.
 - The stairs hold eight casks, in order of size, and none is ever sold or moved. The one at the foot
   is called the oldest. A new one is filled from the cask above it, as far as that can spare.
 - The taste of a wood belongs to the vinegar, and travels down the stairs with it.

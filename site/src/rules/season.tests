@@ -105,7 +105,7 @@ test "the year that's shown is the year that's worked, to the milliliter" (plans
   }
 }
 
-// README.md quotes this, and asks whether it should be so.
+// README.md quotes this among its limits.
 test "rounding keeps the last milliliters of the oldest harvest in the casks" {
   var stock = inherited_stock(), held = List<Int>()
   for year in 1..=100 {
