@@ -1,66 +1,40 @@
 // One year's page in the family's account book.
+import ./batches { Batch }
 import ./calendar { Year }
-import ./grading { Seal, Stars, Tasting, is_tasting_of }
+import ./grading { Seal, Tasting }
 import ./hopes { Order }
-import ./season { bottle_ml }
-import ./vinegar { Ml, Vinegar }
+import ./vinegar { Ml }
 
 pub type Lire = Int
 
 pub const interest_percent = 8
 
-// A batch of bottles, as it was on the day that it was sold.
-pub data Sale { year: Year, contents: Vinegar, tasting: Tasting }
-
-pub fn sell(contents: Vinegar, stars: [Stars]) -> Sale {
-  Sale { year: calendar.year_of(stars.size), contents, tasting: grading.taste(contents, stars) }
-}
-
-pub fn sell_all(batches: [Vinegar], stars: [Stars]) -> List<Sale> {
-  // Every batch is sold as it was drawn, and graded by that alone.
-  claim result.size == batches.size
-  claim every i, batch in batches {
-    if grading.taste(batch, stars) returns tasting {
-      result[i].contents == batch and result[i].tasting == tasting
-    }
-  }
-
-  claim are_sales_of(result, batches, stars)
-
-  batches.map(batch => sell(batch, stars))
-}
-
-pub spec fn are_sales_of(sales: [Sale], batches: [Vinegar], stars: [Stars]) -> Bool {
-  sales.size == batches.size and every i, sale in sales {
-    sale.contents == batches[i]
-      and sale.year == calendar.founding_year + stars.size
-      and is_tasting_of(sale.tasting, sale.contents, stars)
-  }
-}
-
-pub fn Sale.bottles(self) -> Int { @contents.volume() / bottle_ml }
+// Some of a batch's bottles, and the year in which they were sold.
+pub data Sale { year: Year, batch: Batch, bottles: Size }
 
 pub fn bottle_price(seal: Seal, year: Year) -> Lire {
   seal.price * calendar.era_of(year).prices / 100
 }
 
-pub fn Sale.price(self) -> Lire { bottle_price(@tasting.seal(), @year) }
+pub fn Sale.price(self) -> Lire { bottle_price(@batch.tasting.seal(), @year) }
 
 pub fn Sale.takings(self) -> Lire {
   claim result == owed_for(self)
 
-  @bottles() * @price()
+  @bottles * @price()
 }
 
-// Each whole bottle earns that year's price for the best seal that its points reach.
+// Each bottle earns the price, in the year of its sale, for the best seal that its points reach.
 spec fn owed_for(sale: Sale) -> Int {
-  points = sale.tasting.age_points + sale.tasting.grape_points + sale.tasting.wood_points
+  tasting = sale.batch.tasting
+  points = tasting.age_points + tasting.grape_points + tasting.wood_points
   best = Seal.all.filter(seal => points >= seal.from).last() else Seal.plain
-  sale.contents.harvests.sum() / 100 * (best.price * calendar.era_of(sale.year).prices / 100)
+  sale.bottles * (best.price * calendar.era_of(sale.year).prices / 100)
 }
 
 pub data Entry {
   year: Year,
+  batches: List<Batch>,
   sales: List<Sale>,
   filled: List<Order>,
   must: Ml,
@@ -72,7 +46,7 @@ pub data Entry {
   oldest: Tasting,
 }
 
-pub fn Entry.bottles(self) -> Int { @sales.sum(sale => sale.bottles()) }
+pub fn Entry.bottles_sold(self) -> Int { @sales.sum(sale => sale.bottles) }
 
 pub fn Entry.balance(self) -> Lire {
   claim result == balance_of(self)

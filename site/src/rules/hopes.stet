@@ -1,5 +1,6 @@
 // What is asked of each keeper: two orders from buyers, and two wishes from the family.
 import json { Json }
+import ./batches { Batch }
 import ./books { Lire, Sale }
 import ./calendar { Year }
 import ./family { Keeper }
@@ -27,14 +28,14 @@ pub table Order | year: Year | buyer: Str              | bottles: Int | seal: Se
   president     | 1995       | "The president's table" | 90           | :heirloom  | :cherry     | 15_000
 }
 
-pub fn Order.accepts(self, sale: Sale) -> Bool {
-  if @wood is some(wood) and grading.years_in(sale.contents, wood) < time_in_wood { return false }
-  sale.tasting.score() >= @seal.from
+pub fn Order.accepts(self, batch: Batch) -> Bool {
+  if @wood is some(wood) and grading.years_in(batch.contents, wood) < time_in_wood { return false }
+  batch.tasting.score() >= @seal.from
 }
 
-// The bottles have to be drawn in a single year, but may come from any of the casks.
+// The bottles have to be sold in a single year, but may come from any batches.
 pub fn Order.is_filled_by(self, sales: [Sale]) -> Bool {
-  sales.sum(sale => if @accepts(sale) { sale.bottles() } else { 0 }) >= @bottles
+  sales.sum(sale => if @accepts(sale.batch) { sale.bottles } else { 0 }) >= @bottles
 }
 
 pub table Wish | year: Year | title: Str                 | cost: Lire | memory: Str {

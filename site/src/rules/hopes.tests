@@ -6,7 +6,8 @@ fn batch(bottles: Size, score: Tenths, wood: Wood, time: Tenths) -> Sale {
   var contents = vinegar.must(0, bottles * 10)
   for _ in 0..time { contents.spend_year_in(wood) }
   contents.mix_in(vinegar.must(1, bottles * 90))
-  Sale { year: 1901, contents, tasting: Tasting { age_points: score } }
+  tasting = Tasting { age_points: score }
+  Sale { year: 1901, batch: Batch { year: 1901, number: 0, contents, tasting }, bottles }
 }
 
 // These are written out again, since a saved game may have only just met or missed any of them.

@@ -1,6 +1,7 @@
 // The whole game: a cellar, a purse, and the family that hands them on.
 import json { Json }
-import ./books { Entry, Lire, are_sales_of, balance_of }
+import ./batches { are_batches_of }
+import ./books { Entry, Lire, Sale, balance_of }
 import ./calendar { Year }
 import ./cask { Liters, gave, ml_in, ml_per_liter, over_tap }
 import ./cellar { Cellar, has_same_account }
@@ -38,7 +39,7 @@ pub type House {
   pub readonly granted: List<Wish> = [],
   pub readonly legacies: List<Legacy> = [],
 }
-  // Whatever is done, the sales in the books gain exactly what is bottled, harvest by harvest.
+  // Whatever is done, the batches in the books gain exactly what is bottled, harvest by harvest.
   claim every method {
     every harvest: Harvest { unbooked(self, harvest) == unbooked(old self, harvest) }
   }
@@ -47,15 +48,15 @@ pub type House {
     @legacies.last() is some(left) and left.stock == @stock and left.purse == @purse
   }
 
-// What has been bottled but is in no sale, as the founder's bottles aren't.
+// What has been bottled but is in no batch, as the founder's bottles aren't.
 spec fn unbooked(house: House, harvest: Harvest) -> Int {
-  house.stock.cellar.bottled.ml_of(harvest) - house.entries.sum(entry => sold_of(entry, harvest))
+  house.stock.cellar.bottled.ml_of(harvest) - house.entries.sum(entry => bottled_of(entry, harvest))
 }
 
 spec fn earned(house: House) -> Int { house.entries.sum(balance_of) }
 
-spec fn sold_of(entry: Entry, harvest: Harvest) -> Int {
-  entry.sales.sum(sale => sale.contents.ml_of(harvest))
+spec fn bottled_of(entry: Entry, harvest: Harvest) -> Int {
+  entry.batches.sum(batch => batch.contents.ml_of(harvest))
 }
 
 pub fn House.new(seed: Int) -> House { House { seed, stock: season.inherited_stock() } }
@@ -211,11 +212,13 @@ pub fn House.outcome_of(self, plan: Plan) -> Outcome {
 
   var stock = @stock
   made = stock.work_year(plan, @weather())
-  sales = books.sell_all(made.batches, @stock.stars)
+  drawn = batches.grade_all(made.batches, @stock.stars)
+  sales = drawn.map(batch => Sale { year: @year(), batch, bottles: batch.bottles() })
   proof year_promises.the_account_agrees(@stock, plan, made, stock.cellar)
-  prove sales.map(sale => sale.contents) == made.batches
+  prove drawn.map(batch => batch.contents) == made.batches
   entry = Entry {
     year: @year(),
+    batches: drawn,
     sales,
     filled: @open_orders().filter(order => order.is_filled_by(sales)),
     must: made.must,
@@ -234,7 +237,7 @@ spec fn is_outcome(house: House, plan: Plan, outcome: Outcome) -> Bool {
   (before, entry) = (house.stock, outcome.entry)
   is_recorded = any made: Yield {
     is_year(before, plan, made, outcome.stock.cellar)
-      and are_sales_of(entry.sales, made.batches, before.stars)
+      and are_batches_of(entry.batches, made.batches, before.stars)
       and entry.must == made.must
       and entry.evaporated == made.evaporated
   }
@@ -242,7 +245,7 @@ spec fn is_outcome(house: House, plan: Plan, outcome: Outcome) -> Bool {
   is_recorded
     and (every harvest: Harvest {
       outcome.stock.cellar.bottled.ml_of(harvest)
-        == before.cellar.bottled.ml_of(harvest) + sold_of(entry, harvest)
+        == before.cellar.bottled.ml_of(harvest) + bottled_of(entry, harvest)
     })
     and outcome.stock.stars == before.stars + [plan.grapes.stars_after(house.weather())]
     and entry.grapes == (entry.must * plan.grapes.price_after(house.weather()) + 999) / 1000
@@ -296,7 +299,7 @@ fn House.legacy(self) -> Legacy {
     score_found: entries[0].oldest.score(),
     stock: @stock,
     purse: @purse,
-    bottles: entries.sum(entry => entry.bottles()),
+    bottles: entries.sum(entry => entry.bottles_sold()),
     orders: entries.flat_map(entry => entry.filled),
     wishes: @granted.filter(wish => @keeper.keeps(wish.year)),
   }

@@ -27,7 +27,8 @@ fn describe_vinegar(blend: Vinegar) -> Text {
 }
 
 fn describe_year(entry: Entry) -> Text {
-  sales = entry.sales.map(sale => "{sale.bottles()} at {sale.tasting.score()} for {sale.takings()}")
+  sales =
+    entry.sales.map(sale => "{sale.bottles} at {sale.batch.tasting.score()} for {sale.takings()}")
   orders = entry.filled.map(order => "{order.name}")
   rest = "must {entry.must}, air {entry.evaporated}, balance {entry.balance()}"
   "{entry.year}: {(sales + orders + [rest]).join(", ")}"
@@ -83,7 +84,7 @@ test "the fixed saves have no refused move, and use every wood, size, grape, sea
   for order in Order.all { expect houses.any(house => house.has_filled(order)) }
 
   sales = houses.flat_map(house => house.entries).flat_map(entry => entry.sales)
-  for seal in Seal.all { expect sales.any(sale => sale.tasting.seal() == seal) }
+  for seal in Seal.all { expect sales.any(sale => sale.batch.tasting.seal() == seal) }
 }
 
 // A search found these moves. They have the weather of everyone's first game.

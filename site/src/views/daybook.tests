@@ -102,6 +102,6 @@ test "whatever came before, the page shows the year that's worked and the routin
   tab.click("Work the year")
   house = games.saved_by(tab).replay().house
   entry = house.entries[house.entries.size - 1]
-  expect draws.first() == entry.bottles() and readings[1] == words.liters(entry.must)
+  expect draws.first() == entry.bottles_sold() and readings[1] == words.liters(entry.must)
   expect draws.last() == Int(house.habit.bottles) and grapes == [house.habit.grapes]
 }

@@ -1,7 +1,7 @@
 // The streams between the casks: those that the plan calls for, or those of the year being shown.
-import ../rules/books
-import ../rules/season { Pour, Stock }
-import ../rules/vinegar { Ml }
+import ../rules/grading
+import ../rules/season { Pour, Stock, bottle_ml }
+import ../rules/vinegar { Ml, Vinegar }
 import ./bottle { Bottle }
 import ./steps { Step }
 import ./words
@@ -24,7 +24,7 @@ pub view Pours(stock: Stock, pours: List<Pour>, current: Size?, places: List<Ste
         match pour.chore {
           :bottle(at, _) => if at == places.size - 1 {
             <Stream from={bung(places[at], 1.0)} to={bottle_mouth} volume={volume}/>
-            <Batch sale={books.sell(pour.moved, stock.stars)} now={stock.stars.size}/>
+            <Batch contents={pour.moved} stock={stock}/>
           } else {
             <text class="tapped" x={places[at].x} y={places[at].center_y()}>
               "−{words.liters(volume)}"
@@ -70,12 +70,14 @@ view Stream(from: Point, to: Point, volume: Ml, lift: F64 = 44.0) {
   </text>
 }
 
-view Batch(sale: books.Sale, now: Size) {
+view Batch(contents: Vinegar, stock: Stock) {
+  seal = grading.taste(contents, stock.stars).seal()
+
   <g class="batch" transform="translate({bottle_mouth.x} 440)">
     <g transform="scale(1.38)">
-      <Bottle contents={sale.contents} now={now} seal={sale.tasting.seal()}/>
+      <Bottle contents={contents} now={stock.stars.size} seal={seal}/>
     </g>
-    <text class="count" y="38">{sale.bottles().with_noun("bottle")}</text>
+    <text class="count" y="38">{(contents.volume() / bottle_ml).with_noun("bottle")}</text>
   </g>
 }
 

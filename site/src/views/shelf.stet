@@ -28,10 +28,10 @@ pub view Shelf() {
   </div>
   if @chosen is some(sale) {
     <Sheet title="Bottled in {sale.year}" on.close={@chosen = none}>
-      <p>"The {sale.bottles().with_noun("bottle")} sold at {words.lire(sale.price())} each."</p>
+      <p>"The {sale.bottles.with_noun("bottle")} sold at {words.lire(sale.price())} each."</p>
       <TastingNotes
-        contents={sale.contents}
-        tasting={sale.tasting}
+        contents={sale.batch.contents}
+        tasting={sale.batch.tasting}
         now={calendar.harvest_of(sale.year)}
       />
     </Sheet>
@@ -39,11 +39,11 @@ pub view Shelf() {
 }
 
 view Shelved(sale: Sale, on.choose) {
-  seal = sale.tasting.seal()
+  seal = sale.batch.tasting.seal()
 
   <button class="plain" aria-label="{seal.title} of {sale.year}" on.click={on.choose()}>
     <svg viewBox="-30 -146 60 147" aria-hidden="true">
-      <Bottle contents={sale.contents} now={calendar.harvest_of(sale.year)} seal={seal}/>
+      <Bottle contents={sale.batch.contents} now={calendar.harvest_of(sale.year)} seal={seal}/>
     </svg>
     "{sale.year}"
   </button>
