@@ -36,7 +36,7 @@ pub fn play(move: Move) {
   @draft = match move {
     :work(_, _) => none
     :buy_cask(_, _) => without_tap(@plan)
-    :grant(_) | :take_keys => @draft
+    :grant(_) | :take_keys | :add_room => @draft
   }
 
   save(Saved { ..@current, moves: @current.moves + [move] })

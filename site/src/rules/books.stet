@@ -12,6 +12,17 @@ pub const interest_percent = 8
 // Some of a batch's bottles, and the year in which they were sold.
 pub data Sale { year: Year, batch: Batch, bottles: Size }
 
+// Sells a year's batches, but for the bottles of the first that were laid down.
+pub fn sell_fresh(drawn: [Batch], laid_down: Size) -> List<Sale> {
+  var sales = List<Sale>()
+  for i, batch in drawn {
+    bottles = batch.bottles() - if i == 0 { laid_down } else { 0 }
+    if bottles > 0 { sales.push(Sale { year: batch.year, batch, bottles }) }
+  }
+
+  sales
+}
+
 pub fn bottle_price(seal: Seal, year: Year) -> Lire {
   seal.price * calendar.era_of(year).prices / 100
 }
@@ -35,6 +46,7 @@ spec fn owed_for(sale: Sale) -> Int {
 pub data Entry {
   year: Year,
   batches: List<Batch>,
+  laid_down: Size,
   sales: List<Sale>,
   filled: List<Order>,
   must: Ml,

@@ -1,7 +1,7 @@
 // The whole game: a cellar, a purse, and the family that hands them on.
 import json { Json }
 import ./batches { are_batches_of }
-import ./books { Entry, Lire, Sale, balance_of }
+import ./books { Entry, Lire, balance_of }
 import ./calendar { Year }
 import ./cask { Liters, gave, ml_in, ml_per_liter, over_tap }
 import ./cellar { Cellar, has_same_account }
@@ -9,6 +9,7 @@ import ./family { Keeper }
 import ./grapes { Weather }
 import ./hopes { Order, Wish }
 import ./legacy { Legacy }
+import ./rack { Lot, Rack, bay_price }
 import ./season { Plan, Stock, Yield }
 import ./vinegar { Harvest, Vinegar }
 import ./woods { Wood }
@@ -24,12 +25,13 @@ pub type Stage = working | handing_over | finished | ruined
 
 pub type Years = Int where 1 <= it <= 5
 
-pub type Move = work(Plan, Years) | buy_cask(Wood, Liters) | grant(Wish) | take_keys
+pub type Move = work(Plan, Years) | buy_cask(Wood, Liters) | grant(Wish) | take_keys | add_room
 pub Move is Json
 
 pub type House {
   pub readonly seed: Int,
   pub readonly stock: Stock,
+  pub readonly rack: Rack = Rack(),
   pub readonly purse: Lire = first_purse,
   pub readonly keeper: Keeper = :elvira,
   pub readonly stage: Stage = :working,
@@ -125,6 +127,7 @@ pub fn House.play(edit self, move: Move) -> Bool {
     :buy_cask(wood, liters) => @buy_cask(wood, liters)
     :grant(wish) => @grant(wish)
     :take_keys => @take_keys()
+    :add_room => @add_room()
   }
 
   true
@@ -138,6 +141,7 @@ pub fn House.allows(self, move: Move) -> Bool {
     }
     :grant(wish) => @can_spend(wish.cost) and @open_wishes().has(wish)
     :take_keys => @stage is :handing_over
+    :add_room => @can_spend(bay_price) and @rack.can_grow()
   }
 }
 
@@ -162,6 +166,13 @@ fn House.grant(edit self, wish: Wish) {
 
   @purse -= wish.cost
   @granted.push(wish)
+}
+
+fn House.add_room(edit self) {
+  proved require @stage is :working and @rack.can_grow()
+
+  @purse -= bay_price
+  @rack.add_bay()
 }
 
 pub fn cask_price(wood: Wood, liters: Liters) -> Lire { wood.price * (liters + 20) / 2 }
@@ -204,7 +215,7 @@ spec fn is_set_up(before: Cellar, wood: Wood, liters: Liters, after: Cellar) -> 
     and has_same_account(before, after)
 }
 
-pub data Outcome { stock: Stock, entry: Entry, purse: Lire }
+pub data Outcome { stock: Stock, rack: Rack, entry: Entry, purse: Lire }
 
 // What a year would bring. The page shows this beforehand, and `work_year` then makes it so.
 pub fn House.outcome_of(self, plan: Plan) -> Outcome {
@@ -213,12 +224,19 @@ pub fn House.outcome_of(self, plan: Plan) -> Outcome {
   var stock = @stock
   made = stock.work_year(plan, @weather())
   drawn = batches.grade_all(made.batches, @stock.stars)
-  sales = drawn.map(batch => Sale { year: @year(), batch, bottles: batch.bottles() })
   proof year_promises.the_account_agrees(@stock, plan, made, stock.cellar)
   prove drawn.map(batch => batch.contents) == made.batches
+
+  // If the oldest cask gave any bottles, they are the first batch.
+  var rack = @rack
+  laid_down = min(min(plan.lay_down, @stock.oldest_draw(plan)), rack.free_places())
+  if laid_down > 0 { rack.lay_down(Lot { batch: drawn[0], bottles: laid_down }) }
+
+  sales = books.sell_fresh(drawn, laid_down)
   entry = Entry {
     year: @year(),
     batches: drawn,
+    laid_down,
     sales,
     filled: @open_orders().filter(order => order.is_filled_by(sales)),
     must: made.must,
@@ -229,7 +247,7 @@ pub fn House.outcome_of(self, plan: Plan) -> Outcome {
     oldest: @stock.taste_oldest(),
   }
 
-  Outcome { stock, entry, purse: @purse + entry.balance() }
+  Outcome { stock, rack: rack, entry, purse: @purse + entry.balance() }
 }
 
 // Whether the entry records a true year in the cellar, and the purse has gained just what it shows.
@@ -273,16 +291,20 @@ fn House.work(edit self, plan: Plan, years: Years) {
 // Whether `after` is one year on from `before`, and has that year's entry added to its books.
 spec fn is_year_later(before: House, plan: Plan, after: House) -> Bool {
   entry = after.entries.last() else return false
-  after.entries == before.entries + [entry]
-    and is_outcome(before, plan, Outcome { stock: after.stock, entry, purse: after.purse })
+  after.entries == before.entries + [entry] and is_outcome(before, plan, Outcome {
+    stock: after.stock,
+    rack: after.rack,
+    entry,
+    purse: after.purse,
+  })
 }
 
 fn House.work_year(edit self, plan: Plan) {
   proved require @stage is :working
   claim is_year_later(old self, plan, self)
 
-  Outcome { stock, entry, purse } = @outcome_of(plan)
-  (@stock, @purse, @habit) = (stock, purse, plan.routine())
+  Outcome { stock, rack, entry, purse } = @outcome_of(plan)
+  (@stock, @rack, @purse, @habit) = (stock, rack, purse, plan.routine())
   @entries.push(entry)
   if @is_ruined_by(purse) {
     @stage = :ruined

@@ -102,3 +102,17 @@ test "a wish is granted once, in its own years, and never on credit" {
   expect house.play(:grant(:roof)) and not house.play(:grant(:roof))
   expect house.purse == 1200
 }
+
+test "room costs 600 lire for 60 places, and is never bought on credit" {
+  var house = House(4)
+  expect house.play(:add_room) and (house.purse, house.rack.room) == (0, 120)
+  expect not house.play(:add_room)
+  expect not House { ..House(4), purse: 599 }.allows(:add_room)
+}
+
+test "the rack grows to 300 places, and only under a keeper at work" {
+  var house = House { ..House(4), purse: 9999 }
+  while house.play(:add_room) {}
+  expect (house.purse, house.rack.room) == (9999 - 2400, 300)
+  expect not house_in(1921).allows(:add_room)
+}

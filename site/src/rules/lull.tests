@@ -51,7 +51,9 @@ test "Work on is the plan and then its routine, and skips no year that needed th
     expect Order.all.all(it => not (it.year <= now <= it.year + 2) or stepped.has_filled(it))
     expect Wish.all.all(it => not (it.year <= now <= it.year + 2) or stepped.granted.has(it))
     expect stepped.stock.taste_oldest().seal() == start.stock.taste_oldest().seal()
-    expect stepped.play(:work(Plan { bottles: plan.bottles, grapes: plan.grapes }, 1))
+    expect stepped.play(
+      :work(Plan { bottles: plan.bottles, grapes: plan.grapes, lay_down: plan.lay_down }, 1)
+    )
     expect stepped.purse >= 0
   }
 

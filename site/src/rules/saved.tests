@@ -53,7 +53,10 @@ fn describe(house: House) -> List<Text> {
 test "a fixed save loads as the house that it always has" {
   (save, record) =
     each((century, century_record), (ruined, ruined_record), (unfinished, unfinished_record))
-  found = describe(json.decode<Saved>(save).replay().house)
+  house = json.decode<Saved>(save).replay().house
+  expect house.rack.lots.is_empty() and house.rack.room == 60 and house.habit.lay_down == 0
+
+  found = describe(house)
   for i, line in record.lines() { expect found.get(i) == line }
   expect found.size == record.lines().size
 }
@@ -130,9 +133,10 @@ test "any moves leave a house that keeps the game's rules, and that loads again"
   orders = house.entries.flat_map(entry => entry.filled)
   expect Set.of(orders).size == orders.size and Set.of(house.granted).size == house.granted.size
 
-  // The purse has what the books say, less what went on casks and wishes.
+  // The purse has what the books say, less what went on casks, wishes and room.
   price_of_all = casks.sum(it => cask_price(it.wood, it.liters))
   price_of_inherited = 880 + 300 + 225 + 245
   spent = price_of_all - price_of_inherited + house.granted.sum(wish => wish.cost)
-  expect house.purse == 600 + house.entries.sum(entry => entry.balance()) - spent
+  on_room = (house.rack.room - 60) * 10
+  expect house.purse == 600 + house.entries.sum(entry => entry.balance()) - spent - on_room
 }

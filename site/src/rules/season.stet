@@ -29,6 +29,8 @@ pub data Plan {
   grapes: Vineyard,
   most_must: MustLimit = to_the_brim,
   tap: Tap? = none,
+  // How many of the oldest cask's bottles go into the rack.
+  lay_down: Bottles = 0,
 }
 
 pub Plan is Json
@@ -53,6 +55,10 @@ pub data Yield {
 pub fn Stock.taste(self, at: Size) -> Tasting { grading.taste(@cellar.casks[at].contents, @stars) }
 
 pub fn Stock.taste_oldest(self) -> Tasting { @taste(@cellar.foot()) }
+
+pub fn Stock.oldest_draw(self, plan: Plan) -> Bottles {
+  min(plan.bottles, bottles_in(@cellar.casks[@cellar.foot()]))
+}
 
 // A plan that asks for more than a cask can spare gets the whole bottles that it can.
 pub fn Stock.chores(self, plan: Plan) -> List<Chore> {
