@@ -227,12 +227,14 @@ pub fn House.outcome_of(self, plan: Plan) -> Outcome {
   proof year_promises.the_account_agrees(@stock, plan, made, stock.cellar)
   prove drawn.map(batch => batch.contents) == made.batches
 
-  // If the oldest cask gave any bottles, they are the first batch.
   var rack = @rack
+  from_rack = rack.sell(plan, @year())
+
+  // If the oldest cask gave any bottles, they are the first batch.
   laid_down = min(min(plan.lay_down, @stock.oldest_draw(plan)), rack.free_places())
   if laid_down > 0 { rack.lay_down(Lot { batch: drawn[0], bottles: laid_down }) }
 
-  sales = books.sell_fresh(drawn, laid_down)
+  sales = books.sell_fresh(drawn, laid_down) + from_rack
   entry = Entry {
     year: @year(),
     batches: drawn,

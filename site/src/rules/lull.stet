@@ -8,7 +8,7 @@ const longest = 5
 pub fn quiet_years(house: House, plan: Plan) -> Years {
   var later = copy house
   for years in 1..longest {
-    _ = later.play(:work(if years == 1 { plan } else { plan.routine() }, 1))
+    _ = later.play(:work(if years == 1 { copy plan } else { plan.routine() }, 1))
     has_new_seal = later.stock.taste_oldest().seal() != house.stock.taste_oldest().seal()
     if has_new_seal or needs_attention(later) { return years }
   }

@@ -1,6 +1,8 @@
 // Bottles that have been laid down to be sold later. Nothing ages or evaporates in glass.
 import ./batches { Batch }
-import ./books { Lire }
+import ./books { Lire, Sale }
+import ./calendar { Year }
+import ./season { Plan }
 
 // The rack begins as one bay, and more can be added.
 pub const bay_places = 60
@@ -9,6 +11,11 @@ pub const most_places = 300
 
 // What's left of one year's laying down. It keeps the whole batch, so selling never rounds it.
 pub data Lot { batch: Batch, bottles: Size }
+
+// A plan that asks for more than a lot has gets what there is.
+pub fn Lot.sold_by(self, plan: Plan) -> Size {
+  min(plan.from_rack.get(@batch.year) else 0, @bottles)
+}
 
 pub type Rack {
   pub readonly room: Size = bay_places,
@@ -37,4 +44,16 @@ pub fn Rack.lay_down(edit self, lot: Lot) {
   proved require lot.bottles <= @free_places()
 
   @lots.push(lot)
+}
+
+pub fn Rack.sell(edit self, plan: Plan, year: Year) -> List<Sale> {
+  var kept = List<Lot>(), sales = List<Sale>()
+  for lot in @lots {
+    sold = lot.sold_by(plan)
+    if sold > 0 { sales.push(Sale { year, batch: lot.batch, bottles: sold }) }
+    if sold < lot.bottles { kept.push(Lot { ..lot, bottles: lot.bottles - sold }) }
+  }
+
+  @lots = kept
+  sales
 }

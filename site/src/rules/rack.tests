@@ -1,9 +1,15 @@
+import ./hopes { Order }
 import ./house { House }
+import ./players
 import ./season { Bottles, Plan, Tap }
 
 const usual = season.founders_plan
 
 fn laying(lay_down: Bottles) -> Plan { Plan { ..usual, lay_down } }
+
+fn selling(plan: Plan, lots: List<(Year, Bottles)>) -> Plan {
+  Plan { ..plan, from_rack: Map.of_pairs(lots) }
+}
 
 fn after(plans: [Plan]) -> House {
   var house = House(4)
@@ -50,4 +56,90 @@ test "a bottle that's being laid down counts toward no order" {
 
   enough = after([usual, usual, Plan { ..usual, bottles: 70 }])
   expect enough.has_filled(:inn) and enough.purse == 2525
+}
+
+test "fresh and racked bottles fill an order together, and the sale isn't repeated" {
+  house = after([laying(20), laying(20), selling(usual, [(1901, 20), (1902, 5)])])
+  expect house.has_filled(:inn) and house.purse == 1800 and lots_in(house) == [(1902, 15)]
+  expect house.stock.taste_oldest().score() == 557 and house.habit == usual
+}
+
+test "this year's sales from the rack make room for this year's lot" {
+  house = after([laying(25), laying(25), selling(laying(25), [(1901, 5)])])
+  expect lots_in(house) == [(1901, 20), (1902, 25), (1903, 15)] and house.purse == 400
+}
+
+test "a lot sells no more than it has, and not in the year that it's laid down" {
+  house = after([laying(20), selling(laying(7), [(1900, 3), (1901, 1000), (1902, 7)])])
+  expect last_sales(house) == [(38, 20), (20, 20)] and lots_in(house) == [(1902, 7)]
+}
+
+test "the heir inherits a lot as it was bottled, and sells it at the price of the day" {
+  var house = after([laying(20)] + List.filled(19, usual))
+  expect (house.purse, house.legacies[0].bottles) == (6860, 880)
+  expect house.play(:take_keys) and house.play(:work(selling(usual, [(1901, 19)]), 1))
+  expect last_sales(house) == [(45, 23), (19, 23)] and house.purse == 7494
+  expect house.rack.lots == [Lot { batch: after([usual]).entries[0].batches[0], bottles: 1 }]
+}
+
+type Few = Int where 0 <= it <= 120
+type Ago = Int where 0 <= it <= 4
+type StartYear = Int where 1901 <= it <= 2000
+type Step = year(draw: Few, tap: Few, lay_down: Few, sell: List<(Ago, Few)>) | room
+
+// The model keeps a batch for each single bottle. It takes a year's batches from the same plan
+// without the rack, and is written from the rules in README.md.
+test "the rack agrees with a plain pile of bottles" (start: StartYear, steps: List<Step>) {
+  var house = House(4), pile = List<Batch>(), room = 60
+  for move in players.careful_moves(4, start) { expect house.play(move) }
+  for step in steps {
+    _ = house.play(:take_keys)
+    if house.stage is not :working { return }
+
+    (before, now) = (copy house, house.year())
+    match step {
+      :room => {
+        is_bought = before.purse >= 600 and room < 300
+        expect house.play(:add_room) == is_bought
+        if is_bought { room += 60 }
+        expect house.purse == before.purse - if is_bought { 600 } else { 0 }
+      }
+      :year(draw, tap, lay_down, sell) => {
+        plain = Plan { bottles: draw, grapes: :hillside, tap: Tap { at: 2, bottles: tap } }
+        asked = sell.map(((ago, bottles)) => (now - ago, Bottles(bottles)))
+        plan = selling(Plan { ..plain, lay_down }, asked)
+        expect house.play(:work(plan, 1))
+
+        var sold = List<Batch>()
+        for year, bottles in plan.from_rack {
+          for _ in 0..bottles {
+            sold.push(pile.remove(pile.find_where(it => it.year == year) else break))
+          }
+        }
+
+        without = before.outcome_of(plain)
+        untapped = before.outcome_of(Plan { ..plain, tap: none }).entry.batches
+        var laid = 0
+        for i, batch in without.entry.batches {
+          for _ in 0..batch.contents.volume() / 100 {
+            if i < untapped.size and laid < lay_down and pile.size < room {
+              pile.push(batch)
+              laid += 1
+            } else {
+              sold.push(batch)
+            }
+          }
+        }
+
+        filled = before.open_orders().filter(it => sold.count(one => it.accepts(one)) >= it.bottles)
+        takings = sold.sum(it => it.tasting.seal().price * calendar.era_of(now).prices / 100)
+        costs = without.entry.grapes + without.entry.household + without.entry.interest
+        expect house.purse == before.purse + takings + filled.sum(it => it.bonus) - costs
+        expect house.entries.last()?.filled == filled and house.stock == without.stock
+      }
+    }
+
+    expect house.rack.room == room and house.rack.lots.all(lot => lot.bottles > 0)
+    expect house.rack.lots.flat_map(lot => List.filled(lot.bottles, lot.batch)) == pile
+  }
 }

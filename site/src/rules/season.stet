@@ -1,7 +1,7 @@
 // One year in the cellar: bottle, top up from the foot of the stairs to the top, add must, and
 // wait.
 import json { Json }
-import ./calendar
+import ./calendar { Year }
 import ./cask { Cask, ml_per_liter }
 import ./cellar { Cellar, Chore }
 import ./grading { Stars, Tasting }
@@ -31,12 +31,17 @@ pub data Plan {
   tap: Tap? = none,
   // How many of the oldest cask's bottles go into the rack.
   lay_down: Bottles = 0,
+  // How many bottles to sell from each year's lot.
+  from_rack: Map<Year, Bottles> = Map(),
 }
 
 pub Plan is Json
 
-// What carries over to the next year. Tapping a younger cask and stinting on must don't.
-pub fn Plan.routine(self) -> Plan { Plan { ..self, most_must: to_the_brim, tap: none } }
+// What carries over to the next year. Tapping a younger cask, stinting on must and selling from the
+// rack don't.
+pub fn Plan.routine(self) -> Plan {
+  Plan { ..self, most_must: to_the_brim, tap: none, from_rack: Map() }
+}
 
 pub fn bottles_in(cask: Cask) -> Bottles { cask.spare() / bottle_ml }
 
@@ -152,7 +157,7 @@ pub fn inherited_stock() -> Stock {
   stock.cellar.install(:mulberry, 15)
   for year in calendar.founding_year..calendar.first_year {
     bottles = if year < calendar.founding_year + 15 { 0 } else { founders_plan.bottles }
-    _ = stock.work_year(Plan { ..founders_plan, bottles }, grapes.weather_in(year, 0))
+    _ = stock.work_year(Plan { ..copy founders_plan, bottles }, grapes.weather_in(year, 0))
   }
 
   stock
