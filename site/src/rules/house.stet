@@ -1,7 +1,7 @@
 // The whole game: a cellar, a purse, and the family that hands them on.
 import json { Json }
-import ./batches { are_batches_of }
-import ./books { Entry, Lire, balance_of }
+import ./batches { Batch, are_batches_of }
+import ./books { Entry, Lire, Sale, balance_of }
 import ./calendar { Year }
 import ./cask { Liters, gave, ml_in, ml_per_liter, over_tap }
 import ./cellar { Cellar, has_same_account }
@@ -151,6 +151,10 @@ pub fn House.has_free_step(self) -> Bool { @stock.cellar.casks.size < most_casks
 
 pub fn House.has_filled(self, order: Order) -> Bool {
   @entries.any(entry => entry.filled.has(order))
+}
+
+pub fn House.sales_of(self, batch: Batch) -> List<Sale> {
+  @entries.flat_map(entry => entry.sales.filter(sale => sale.batch == batch))
 }
 
 pub fn House.open_orders(self) -> List<Order> {

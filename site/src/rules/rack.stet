@@ -30,6 +30,10 @@ pub fn Rack.new() -> Rack { Rack {} }
 
 pub fn Rack.bottles(self) -> Size { @lots.sum(lot => lot.bottles) }
 
+pub fn Rack.bottles_of(self, batch: Batch) -> Size {
+  @lots.sum(lot => if lot.batch == batch { lot.bottles } else { 0 })
+}
+
 pub fn Rack.free_places(self) -> Size { @room - @bottles() }
 
 pub fn Rack.can_grow(self) -> Bool { @room + bay_places <= most_places }

@@ -90,7 +90,7 @@ test "a draw that the cask can't meet this year is still shown, since Work on ke
 
   tab.click("Work on to 1910")
   tab.click("Red seal of 1908")
-  expect tab.is_visible("The 95 bottles sold at ₤20 each.")
+  expect tab.texts(css(".fates li")) == ["95 sold in 1908 at ₤20 each"]
 }
 
 test "whatever came before, the page shows the year that's worked and the routine that's kept" {

@@ -2,12 +2,13 @@
 import json
 import random
 import test_tabs { BrowserTab, open_tab }
+import ../rules/calendar { Year }
 import ../rules/cask
 import ../rules/grapes { Vineyard }
 import ../rules/house { Move }
 import ../rules/players
 import ../rules/saved { Saved }
-import ../rules/season { Plan, Tap }
+import ../rules/season { Bottles, Plan, Tap }
 
 pub fn open_save(text: Str) -> BrowserTab {
   tab = open_tab("/")
@@ -20,6 +21,15 @@ pub fn open_after(moves: List<Move>) -> BrowserTab { open_save(json.encode(Saved
 // The founder's plan has been followed every year.
 pub fn open_in(year: Int) -> BrowserTab {
   open_after(List.filled(year - 1901, Move.work(season.founders_plan, 1)))
+}
+
+// A year of the founder's plan for each number, which is how many bottles it lays down.
+pub fn laying(counts: [Bottles]) -> List<Move> {
+  counts.map(lay_down => Move.work(Plan { ..season.founders_plan, lay_down }, 1))
+}
+
+pub fn selling(lot: Year, bottles: Bottles) -> Move {
+  :work(Plan { ..season.founders_plan, from_rack: Map.of_pairs([(lot, bottles)]) }, 1)
 }
 
 pub fn open_careful_game(until: Int) -> BrowserTab {

@@ -1,15 +1,13 @@
-// A bottle from every batch that the family has sold.
+// A bottle from every batch that the family has drawn, with the newest first.
 import ../game
-import ../rules/books { Sale }
+import ../rules/batches { Batch }
 import ../rules/calendar
+import ./batch_sheet { BatchSheet }
 import ./bottle { Bottle }
-import ./sheet { Sheet }
-import ./tasting { TastingNotes }
-import ./words
 
 pub view Shelf() {
-  var chosen: Sale? = none
-  live sales = game.house.entries.flat_map(entry => entry.sales)
+  var chosen: Batch? = none
+  live shelved = game.house.entries.reversed().flat_map(entry => entry.batches)
 
   // Another tab can undo the year that the bottle is from.
   task close_tasting {
@@ -18,33 +16,26 @@ pub view Shelf() {
     @chosen = none
   }
 
-  if @sales.is_empty() {
+  if @shelved.is_empty() {
     <p class="muted">
       "The shelf is bare. Work a year, and a bottle from each batch will be shown here."
     </p>
   }
   <div class="shelf">
-    for i, sale in @sales key i { <Shelved sale={sale} on.choose={@chosen = sale}/> }
+    for batch in @shelved key (batch.year, batch.number) {
+      <Shelved batch={batch} on.choose={@chosen = batch}/>
+    }
   </div>
-  if @chosen is some(sale) {
-    <Sheet title="Bottled in {sale.year}" on.close={@chosen = none}>
-      <p>"The {sale.bottles.with_noun("bottle")} sold at {words.lire(sale.price())} each."</p>
-      <TastingNotes
-        contents={sale.batch.contents}
-        tasting={sale.batch.tasting}
-        now={calendar.harvest_of(sale.year)}
-      />
-    </Sheet>
-  }
+  if @chosen is some(batch) { <BatchSheet batch={batch} on.close={@chosen = none}/> }
 }
 
-view Shelved(sale: Sale, on.choose) {
-  seal = sale.batch.tasting.seal()
+view Shelved(batch: Batch, on.choose) {
+  seal = batch.tasting.seal()
 
-  <button class="plain" aria-label="{seal.title} of {sale.year}" on.click={on.choose()}>
+  <button class="plain" aria-label="{seal.title} of {batch.year}" on.click={on.choose()}>
     <svg viewBox="-30 -146 60 147" aria-hidden="true">
-      <Bottle contents={sale.batch.contents} now={calendar.harvest_of(sale.year)} seal={seal}/>
+      <Bottle contents={batch.contents} now={calendar.harvest_of(batch.year)} seal={seal}/>
     </svg>
-    "{sale.year}"
+    "{batch.year}"
   </button>
 }

@@ -17,9 +17,9 @@ test "tasting a cask gives the three parts of its score" {
 
 test "a bottle on the shelf lists and draws the mixture that its cask had that year" {
   tab = games.open_in(1904)
-  expect tab.texts(css(".shelf button")) == ["1901", "1902", "1903"]
+  expect tab.texts(css(".shelf button")) == ["1903", "1902", "1901"]
   tab.click("Red seal of 1901")
-  expect tab.is_visible("The 45 bottles sold at ₤20 each.")
+  expect tab.texts(css(".fates li")) == ["45 sold in 1901 at ₤20 each"]
   expect tab.is_visible("22 harvests in 4,500 ml")
   expect tab.texts(css(".points")) == ["33.6 of 60", "10.9 of 20", "11.1 of 20"]
 
@@ -44,7 +44,7 @@ test "a younger cask's batch is shelved beside the oldest's, with its own harves
   tab = games.open_after([:work(plan, 1)])
   expect tab.texts(css(".shelf button")) == ["1901", "1901"]
   tab.click("Pickling of 1901")
-  expect tab.is_visible("The 100 bottles sold at ₤2 each.")
+  expect tab.texts(css(".fates li")) == ["100 sold in 1901 at ₤2 each"]
   expect tab.is_visible("25 harvests in 10,000 ml")
   expect tab.texts(css(".verdict > *")) == ["25.2", "Pickling"]
 }
