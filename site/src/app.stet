@@ -9,6 +9,7 @@ import ./views/hope_cards { HopeCards }
 import ./views/market { Market }
 import ./views/masthead { Masthead }
 import ./views/outlook { Outlook }
+import ./views/rack_panel { RackPanel }
 import ./views/stairs { Stairs }
 
 // Nothing writes to the browser's storage but `save`, which looks for another tab's moves first.
@@ -34,6 +35,7 @@ view Page() {
         <HopeCards/>
         <Stairs/>
         if game.house.stage is :working { <Outlook/> }
+        <RackPanel/>
       </div>
       <div class="paper-side">
         match game.house.stage {

@@ -1,4 +1,3 @@
-import ./hopes { Order }
 import ./house { House }
 import ./players
 import ./season { Bottles, Plan, Tap }

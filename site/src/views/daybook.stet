@@ -15,6 +15,7 @@ pub view Daybook() {
     <YoungerCask/>
     <Grapes/>
     <Must/>
+    <LayDown/>
     <Reckoning/>
     <Proceed/>
   </section>
@@ -23,7 +24,7 @@ pub view Daybook() {
 view Draw() {
   live cellar = game.house.stock.cellar
   live most = bottles_in(@cellar.casks[@cellar.foot()])
-  live bottles = min(game.plan.bottles, @most)
+  live bottles = game.house.stock.oldest_draw(game.plan)
   live is_short = @bottles < game.plan.bottles
 
   <Slider
@@ -111,6 +112,34 @@ view Must() {
   />
 }
 
+view LayDown() {
+  live drawn = game.house.stock.oldest_draw(game.plan)
+  live asked = game.plan.lay_down
+  live laid = game.outcome.entry.laid_down
+
+  <Slider
+    label="Bottles to lay down"
+    amount={min(@asked, @drawn)}
+    most={@drawn}
+    reading={if @laid < @asked { "{@laid} of {@asked}" } else { "{@laid}" }}
+    on.slide={game.revise(Plan { ..game.plan, lay_down: value })}
+  />
+  if @laid < @asked {
+    <small class="why">
+      if @laid == @drawn {
+        "The oldest cask gives {only(@drawn)} this year. "
+      } else {
+        "The rack has room for {only(@laid)}, so {(@drawn - @laid).with_noun("bottle")} will be sold. "
+      }
+      "Later years will lay down up to {@asked}."
+    </small>
+  }
+}
+
+fn only(count: Int) -> Text {
+  if count == 0 { "none" } else { "only {count}" }
+}
+
 view Slider(label: Str, amount: Int, most: Int, reading: Str, on.slide: Int) {
   <label class="slider">
     <span>{label}</span>
@@ -133,7 +162,7 @@ view Proceed() {
     <button class="primary" on.click={game.play(:work(game.plan, 1))}>"Work the year"</button>
     <button
       disabled={@years == 1}
-      data-tip="Keeps to this draw and vineyard until something needs you"
+      data-tip="Keeps to this draw, vineyard and laying down until something needs you"
       on.click={game.play(:work(game.plan, @years))}
     >
       if @years == 1 { "Work on" } else { "Work on to {game.house.year() + @years}" }

@@ -12,7 +12,7 @@ test "the reckoning follows the plan, and working the year makes it so" {
   // Three liters bottled and 6.75 evaporated are replaced at 42 lire a liter.
   tab.type(draw, "30")
   tab.click(css("input[value=old_vines]"))
-  expect tab.texts(css(".slider b")) == ["30", "9.8 L"]
+  expect tab.texts(css(".slider b")) == ["30", "9.8 L", "0"]
   expect tab.texts(css(".reckoning dd")) == ["+₤600", "−₤410", "−₤300", "₤490"]
   tab.click("Work the year")
   expect tab.texts(css(".masthead dd")) == ["1902", "Elvira", "₤490", "0 of 25"]
@@ -31,7 +31,7 @@ test "a younger cask's bottles get their own grade, and neither a tap nor short 
   expect tab.texts(css(".reckoning dt"))[..2] == ["45 Red seal at ₤20", "100 Pickling at ₤2"]
   expect tab.texts(css(".reckoning dd")) == ["+₤900", "+₤200", "−₤44", "−₤300", "₤1,356"]
   tab.click("Work the year")
-  expect tab.texts(css(".slider b")) == ["45", "29.9 L"]
+  expect tab.texts(css(".slider b")) == ["45", "29.9 L", "0"]
 }
 
 test "Undo takes back a run of years, and restores its plan" {
@@ -104,4 +104,32 @@ test "whatever came before, the page shows the year that's worked and the routin
   entry = house.entries[house.entries.size - 1]
   expect draws.first() == entry.bottles_sold() and readings[1] == words.liters(entry.must)
   expect draws.last() == Int(house.habit.bottles) and grapes == [house.habit.grapes]
+}
+
+const lay_down = "Bottles to lay down"
+
+test "bottles that are laid down aren't in the reckoning, and the number carries over" {
+  tab = open_tab("/")
+  tab.type(lay_down, "20")
+  expect tab.texts(css(".reckoning dt"))[..2] == ["25 Red seal at ₤20", "Grapes"]
+  expect tab.texts(css(".reckoning dd")) == ["+₤500", "−₤248", "−₤300", "₤552"]
+  expect tab.count(css(".why")) == 0
+  tab.click("Work the year")
+  tab.reload()
+  expect tab.texts(css(".purse")) == ["₤552"] and tab.value(lay_down) == "20"
+}
+
+test "the plan says why fewer are laid down than it asks" {
+  tab = games.open_after(games.laying([25, 25]))
+  later = "Later years will lay down up to 25."
+  expect tab.texts(css(".slider b")).last() == "10 of 25"
+  expect tab.texts(css(".why"))
+    == ["The rack has room for only 10, so 35 bottles will be sold. {later}"]
+  tab.type(draw, "4")
+  expect tab.texts(css(".slider b")).last() == "4 of 25"
+  expect tab.texts(css(".why")) == ["The oldest cask gives only 4 this year. {later}"]
+  tab.type(draw, "45")
+  tab.click("Work the year")
+  expect tab.texts(css(".why"))
+    == ["The rack has room for none, so 45 bottles will be sold. {later}"]
 }
