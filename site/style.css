@@ -44,6 +44,9 @@ body { font-variant-numeric: lining-nums }
 @media (min-width: 1000px) {
   .desk { grid-template: auto 1fr / minmax(0, 1fr) 370px; column-gap: 18px; align-items: start }
   .paper-side { position: sticky; top: 10px; grid-row: span 2 }
+
+  /* A plan with lots to sell can be taller than the window, so it has to scroll with the page. */
+  .paper-side:has(.from-rack) { position: static }
 }
 
 .paper {

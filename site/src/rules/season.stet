@@ -43,6 +43,11 @@ pub fn Plan.routine(self) -> Plan {
   Plan { ..self, most_must: to_the_brim, tap: none, from_rack: Map() }
 }
 
+pub fn Plan.selling(take self, lot: Year, bottles: Bottles) -> Plan {
+  if bottles == 0 { @from_rack.swap_remove(lot) } else { @from_rack[lot] = bottles }
+  self
+}
+
 pub fn bottles_in(cask: Cask) -> Bottles { cask.spare() / bottle_ml }
 
 // The cellar, and the rating of each harvest so far, which is all that a year's work changes.

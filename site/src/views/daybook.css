@@ -4,9 +4,14 @@
 .slider input { grid-column: 1 / -1; width: 100%; margin: 0; --ring: var(--primary) }
 select { width: 100%; font-size: 0.95rem }
 
-.grapes legend { margin-bottom: 4px; padding: 0; font-weight: 700 }
+legend { margin-bottom: 4px; padding: 0; font-weight: 700 }
 .grapes em { font-weight: 400 }
 .stars { color: #9a620c; font-size: 0.85rem }
+
+.from-rack { min-width: 0; margin: 0; padding: 0; border: 0 }
+.lots { display: grid; gap: 2px; max-height: 11.5rem; padding-inline: 2px; overflow-y: auto }
+.lots .slider { font-size: 0.95rem; font-weight: 400 }
+.lots b { font-size: 1rem }
 
 .proceed { display: grid; grid-template-columns: 1fr 1fr; gap: 8px }
 .proceed button { min-height: 44px; padding-inline: 6px; font-weight: 700 }

@@ -1,11 +1,13 @@
 // The paper on which the player plans a year.
 import ../game
+import ../rules/books
 import ../rules/cask { ml_per_liter }
 import ../rules/grapes { Vineyard }
 import ../rules/lull
 import ../rules/season { Plan, Tap, bottles_in, to_the_brim }
 import ./choice { Choice }
 import ./reckoning { Reckoning }
+import ./seal { SealTag }
 import ./words
 
 pub view Daybook() {
@@ -15,6 +17,7 @@ pub view Daybook() {
     <YoungerCask/>
     <Grapes/>
     <Must/>
+    <FromRack/>
     <LayDown/>
     <Reckoning/>
     <Proceed/>
@@ -110,6 +113,34 @@ view Must() {
       most_must: if value < @most { value } else { to_the_brim },
     })}
   />
+}
+
+view FromRack() {
+  if game.house.rack.lots.is_empty() { return }
+
+  <fieldset class="from-rack">
+    <legend>"Sell from the rack, this year only"</legend>
+    <div class="lots">
+      for lot in game.house.rack.lots key lot.batch.year {
+        (year, seal, sold) = (lot.batch.year, lot.batch.tasting.seal(), lot.sold_by(game.plan))
+        <label class="slider">
+          <span>
+            "{year} "<SealTag seal={seal}/>" {words.tenths(lot.batch.tasting.score())}, "
+            "at {words.lire(books.bottle_price(seal, game.house.year()))}"
+          </span>
+          <b>"{sold} of {lot.bottles}"</b>
+          <input
+            type="range"
+            aria-label="Bottles to sell from the lot of {year}"
+            min="0"
+            max={lot.bottles}
+            value={sold}
+            on.input={game.revise(game.plan.selling(year, value))}
+          />
+        </label>
+      }
+    </div>
+  </fieldset>
 }
 
 view LayDown() {

@@ -133,3 +133,37 @@ test "the plan says why fewer are laid down than it asks" {
   expect tab.texts(css(".why"))
     == ["The rack has room for none, so 45 bottles will be sold. {later}"]
 }
+
+fn from_lot(year: Int) -> Text { "Bottles to sell from the lot of {year}" }
+
+test "selling from the rack makes room, and Undo brings back the rack and that plan" {
+  tab = games.open_after(games.laying([25, 25]))
+  expect tab.texts(css(".reckoning dt"))[0] == "35 Red seal at ₤20"
+  expect tab.texts(css(".total dd")) == ["₤400"]
+
+  tab.type(from_lot(1901), "5")
+  readings: List<Text> = ["45", "11.3 L", "5 of 25", "0 of 25", "15 of 25"]
+  expect tab.texts(css(".slider b")) == readings
+  expect tab.texts(css(".reckoning dt"))[..2] == ["30 Red seal at ₤20", "5 Red seal of 1901 at ₤20"]
+  tab.click("Work the year")
+  expect tab.texts(css(".purse")) == ["₤400"]
+  expect tab.texts(css(".from-rack b")) == ["0 of 20", "0 of 25", "0 of 15"]
+
+  tab.click("Undo")
+  expect tab.texts(css(".stored")) == ["50 of its 60 places are taken."]
+  expect tab.texts(css(".slider b")) == readings
+}
+
+test "the reckoning lists each lot at this year's price for its own seal" {
+  greedy = Plan { ..season.founders_plan, bottles: 100 }
+  moves = games.laying([10]) + [:work(greedy, 5), :work(Plan { ..greedy, lay_down: 8 }, 1)]
+  tab = games.open_after(moves + games.laying(List.filled(7, 0)))
+  expect tab.texts(css(".from-rack span:first-child:not(.seal)"))[0] == "1901 Red seal 55.6, at ₤16"
+  tab.type(from_lot(1907), "8")
+  tab.type(from_lot(1901), "3")
+  expect tab.texts(css(".reckoning dt"))[1..3]
+    == ["3 Red seal of 1901 at ₤16", "8 Kitchen of 1907 at ₤4"]
+  expect tab.texts(css(".reckoning dd"))[1..3] == ["+₤48", "+₤32"]
+  tab.type(from_lot(1901), "0")
+  expect tab.texts(css(".reckoning dt"))[1..3] == ["8 Kitchen of 1907 at ₤4", "Grapes"]
+}

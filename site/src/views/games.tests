@@ -29,7 +29,7 @@ pub fn laying(counts: [Bottles]) -> List<Move> {
 }
 
 pub fn selling(lot: Year, bottles: Bottles) -> Move {
-  :work(Plan { ..season.founders_plan, from_rack: Map.of_pairs([(lot, bottles)]) }, 1)
+  :work(season.founders_plan.selling(lot, bottles), 1)
 }
 
 pub fn open_careful_game(until: Int) -> BrowserTab {

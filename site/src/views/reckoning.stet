@@ -12,7 +12,9 @@ pub view Reckoning() {
   <dl class="reckoning">
     for i, sale in @entry.sales key i {
       <Line amount={sale.takings()}>
-        "{sale.bottles} "<SealTag seal={sale.batch.tasting.seal()}/>" at {words.lire(sale.price())}"
+        "{sale.bottles} "<SealTag seal={sale.batch.tasting.seal()}/>
+        if sale.batch.year < sale.year { " of {sale.batch.year}" }
+        " at {words.lire(sale.price())}"
       </Line>
     }
     for order in @entry.filled { <Line amount={order.bonus}>{order.buyer}</Line> }
