@@ -33,10 +33,12 @@ pub fn Order.accepts(self, batch: Batch) -> Bool {
   batch.tasting.score() >= @seal.from
 }
 
-// The bottles have to be sold in a single year, but may come from any batches.
-pub fn Order.is_filled_by(self, sales: [Sale]) -> Bool {
-  sales.sum(sale => if @accepts(sale.batch) { sale.bottles } else { 0 }) >= @bottles
+pub fn Order.bottles_among(self, sales: [Sale]) -> Int {
+  sales.sum(sale => if @accepts(sale.batch) { sale.bottles } else { 0 })
 }
+
+// The bottles have to be sold in a single year, but may come from any batches.
+pub fn Order.is_filled_by(self, sales: [Sale]) -> Bool { @bottles_among(sales) >= @bottles }
 
 pub table Wish | year: Year | title: Str                 | cost: Lire | memory: Str {
   roof         | 1907       | "A roof that doesn't leak" | 800        | "The children slept dry."

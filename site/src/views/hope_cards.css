@@ -18,6 +18,8 @@
 }
 .hope p { min-height: 2.5em; color: var(--muted-foreground) }
 .hope button { width: 100%; margin-top: 4px }
+.hope button:has(+ .offered) { height: auto; padding-inline: 4px; white-space: normal }
+.offered { display: block; margin-top: 4px; font-size: 0.8rem }
 .when {
   display: flex;
   flex-wrap: wrap;

@@ -5,6 +5,8 @@ import ../rules/calendar { Year }
 import ../rules/hopes { Order, Wish }
 import ../rules/house { House }
 import ../rules/legacy
+import ../rules/offer
+import ../rules/rack { Lot }
 import ./words
 
 type Standing = ahead | open | met | missed
@@ -47,8 +49,33 @@ view OrderCard(order: Order) {
       "{order.bottles} bottles, {order.seal.title} or better"
       if order.wood is some(wood) { ", {hopes.time_in_wood / 10} years in {wood.name}" }
       ". {words.signed_lire(order.bonus)}"
+      if @standing is :open { <RackOffer order={order}/> }
     }
   </Card>
+}
+
+view RackOffer(order: Order) {
+  found = offer.offer_for(game.house, game.plan, order) else return
+
+  <button class="primary small" on.click={game.revise(found.plan)}>
+    "Add {found.added.sum(lot => lot.bottles)} from the rack"
+  </button>
+  <small class="offered">{describe(found.added)}</small>
+}
+
+// A card has room to name only a few lots. The reckoning lists them all once they're added.
+fn describe(lots: [Lot]) -> Text {
+  named = if lots.size > 4 { 3 } else { lots.size }
+  var parts = lots[..named].map(lot => {
+    "{lot.bottles} of {lot.batch.year} ({words.tenths(lot.batch.tasting.score())})"
+  })
+
+  rest = lots[named..]
+  if not rest.is_empty() {
+    parts.push("{rest.sum(lot => lot.bottles)} from {rest.size} other lots")
+  }
+
+  words.listed(parts)
 }
 
 view WishCard(wish: Wish) {

@@ -1,4 +1,4 @@
-import test_tabs { css }
+import test_tabs { css, wait }
 import ../rules/house { Move }
 import ../rules/saved { Saved }
 import ../rules/season { Plan }
@@ -57,4 +57,45 @@ test "however a keeper's time ends, each of the five hopes has been met or misse
 
   expect (house.stage is :ruined) == (good_years < 18)
   expect games.open_after(moves).count(css(".hope.met, .hope.missed")) == 5
+}
+
+test "an order's card offers the bottles that the plan lacks, for this year only" {
+  tab = games.open_after(games.laying([20, 20]))
+  tab.type("Bottles to lay down", "0")
+  expect tab.texts(css(".offered")) == ["20 of 1901 (55.6) and 5 of 1902 (55.8)"]
+  tab.click("Add 25 from the rack")
+  expect tab.texts(css(".hope.open p")) == ["This plan fills the order, for ₤500 extra."]
+  expect tab.texts(css(".from-rack b")) == ["20 of 20", "5 of 20"]
+
+  tab.click("Work the year")
+  expect tab.texts(css(".masthead dd")) == ["1904", "Elvira", "₤1,800", "1 of 25"]
+
+  // The plaques hold still while the year is being shown.
+  wait(5s)
+  expect tab.texts(css(".plaque .score")).last() == "55.7"
+  expect tab.texts(css(".lot")) == ["Lot of 1902 15 bottles at 55.8"]
+  expect tab.texts(css(".from-rack b")) == ["0 of 15"] and tab.count(css(".offered")) == 0
+}
+
+test "an order's card offers nothing from an empty rack, or before the order is open" {
+  tab = games.open_in(1903)
+  tab.type("Bottles from the oldest cask", "70")
+  tab.type("Bottles to lay down", "1")
+  expect tab.texts(css(".hope.open p")) == ["70 bottles, Red seal or better. +₤500"]
+  expect tab.texts(css(".total dd")) == ["₤2,005"]
+
+  early = games.open_after(games.laying([30]))
+  early.type("Bottles to lay down", "0")
+  expect early.count(css(".offered")) == 0
+}
+
+test "an offer from many lots names the first three, and counts the rest" {
+  // It takes a few sparing years for the oldest cask to taste of cherry.
+  sparing = Plan { bottles: 35, grapes: :hillside }
+  saving = Move.work(Plan { ..sparing, lay_down: 4 }, 3)
+  tab = games.open_after([:buy_cask(:cherry, 10), :work(sparing, 5), saving, saving])
+  tab.type("Bottles to lay down", "0")
+  tab.type("Bottles from the oldest cask", "12")
+  expect tab.is_visible("Add 18 from the rack")
+  expect tab.has_text(css(".offered"), ") and 6 from 2 other lots")
 }
