@@ -26,4 +26,6 @@ pub fn era_of(year: Year) -> Era {
   Era.all.last_where(era => era.from <= year) else :belle_epoque
 }
 
+pub fn era_after(year: Year) -> Era? { Era.all.first_where(era => era.from > year) }
+
 expect [1914, 1915, 1918, 1919].map(era_of) == [Era.belle_epoque, :great_war, :great_war, :twenties]

@@ -45,9 +45,13 @@ pub type House {
   claim every method {
     every harvest: Harvest { unbooked(self, harvest) == unbooked(old self, harvest) }
   }
-  // The cellar and the purse that wait for an heir are those that the parent was judged on.
+  // The cellar, the rack and the purse that wait for an heir are those that the parent was judged
+  // on.
   claim if @stage is :handing_over {
-    @legacies.last() is some(left) and left.stock == @stock and left.purse == @purse
+    @legacies.last() is some(left)
+      and left.stock == @stock
+      and left.racked == @rack.bottles()
+      and left.purse == @purse
   }
 
 // What has been bottled but is in no batch, as the founder's bottles aren't.
@@ -328,6 +332,7 @@ fn House.legacy(self) -> Legacy {
     stock: @stock,
     purse: @purse,
     bottles: entries.sum(entry => entry.bottles_sold()),
+    racked: @rack.bottles(),
     orders: entries.flat_map(entry => entry.filled),
     wishes: @granted.filter(wish => @keeper.keeps(wish.year)),
   }

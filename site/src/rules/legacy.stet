@@ -22,7 +22,9 @@ pub data Legacy {
   score_found: Tenths,
   stock: Stock,
   purse: Lire,
+  // The bottles that this keeper sold, whoever drew them, and those left in the rack.
   bottles: Int,
+  racked: Int,
   orders: List<Order>,
   wishes: List<Wish>,
 }

@@ -37,7 +37,16 @@ fn one_cask_left(ml: Size, years: Size, purse: Lire) -> Legacy {
   var cellar = Cellar(:oak, 10)
   _ = cellar.work(:fill(0, ml))
   stock = Stock { cellar, stars: List.filled(years, 3) }
-  Legacy { keeper: :elvira, score_found: 556, stock, purse, bottles: 0, orders: [], wishes: [] }
+  Legacy {
+    keeper: :elvira,
+    score_found: 556,
+    stock,
+    purse,
+    bottles: 0,
+    racked: 0,
+    orders: [],
+    wishes: [],
+  }
 }
 
 test "the cellar's laurel needs the aim, three quarters and no debt, and no more than that" {
@@ -46,6 +55,10 @@ test "the cellar's laurel needs the aim, three quarters and no debt, and no more
   expect not one_cask_left(7499, 28, 0).is_well_kept()
   expect not one_cask_left(7500, 27, 0).is_well_kept()
   expect not one_cask_left(7500, 28, -1).is_well_kept()
+
+  // The rack makes up for neither vinegar nor money.
+  expect not Legacy { ..one_cask_left(7499, 28, 0), racked: 300 }.is_well_kept()
+  expect not Legacy { ..one_cask_left(7500, 28, -1), racked: 300 }.is_well_kept()
 }
 
 expect Keeper.all.map(keeper => keeper.aim) == [600, 700, 800, 850, 910]

@@ -53,6 +53,7 @@ pub view Deeds(left: Legacy) {
     } else {
       "{words.lire(left.purse)} in the purse."
     }
+    " {words.left_in_rack(left.racked)}"
     for wish in left.wishes { <em>" {wish.memory}"</em> }
   </p>
 }

@@ -51,7 +51,8 @@ pub view Ruin() {
   <Letter title="The bank sells the house">
     <p>
       "{game.house.keeper.title} owed {words.lire(-game.house.purse)}, and the bank's limit was "
-      "{words.lire(game.house.keeper.credit())}. Strangers will climb the stairs now."
+      "{words.lire(game.house.keeper.credit())}. {words.left_in_rack(game.house.rack.bottles())} "
+      "Strangers will climb the stairs now."
     </p>
     <button class="primary" on.click={game.undo()}>"Take back the last move"</button>
     <button on.click={start_over()}>"Begin another century"</button>

@@ -1,7 +1,9 @@
 import json
 import test_tabs { css, open_tab }
+import ../rules/house { Move }
 import ../rules/players
 import ../rules/saved { Saved }
+import ../rules/season { Plan }
 import ./games
 
 with test_tabs
@@ -14,6 +16,7 @@ test "the heir gets the very cellar that was left, and can't undo what led to it
     css(".deeds"),
     "at 55.6 points, sold 900 bottles, and left it at {score}, with the cellar 95% full",
   )
+  expect tab.has_text(css(".deeds"), "Nothing was left in the rack.")
   expect tab.count(css(".hope.missed")) == 5
   left = (tab.texts(css(".plaque")), tab.texts(css(".purse")))
 
@@ -85,4 +88,27 @@ test "beginning again in a tab that has missed forty years doesn't erase them" {
   tab.click("New game")
   tab.click("Begin again")
   expect tab.texts(css(".year")) == ["1942"] and tab.stored(:local, "vinegar-stairs") == theirs
+}
+
+test "each farewell says what's left in the rack, and counts only that keeper's sales" {
+  elvira = games.laying([20]) + games.laying(List.filled(19, 0))
+  first = games.open_after(elvira)
+  expect first.has_text(css(".deeds"), "sold 880 bottles")
+  expect first.has_text(css(".deeds"), "₤6,860 in the purse. 20 bottles were left in the rack.")
+  first.close()
+
+  tullio = [Move.take_keys, games.selling(1901, 19)] + games.laying(List.filled(19, 0))
+  tab = games.open_after(elvira + tullio)
+  tab.click("The family")
+  expect tab.has_text(css(".paper .deeds"), "sold 919 bottles")
+  expect tab.has_text(css(".paper .deeds"), " 1 bottle was left in the rack.")
+  expect tab.texts(css(".chronicle .deeds"))[0].contains(" 20 bottles were left in the rack.")
+}
+
+test "a full rack doesn't stay the bank's hand" {
+  tab = games.open_after(
+    games.laying([45, 15]) + [:work(Plan { bottles: 0, grapes: :hillside }, 5)]
+  )
+  expect tab.is_visible("The bank sells the house") and tab.texts(css(".year")) == ["1907"]
+  expect tab.has_text(css(".paper"), "₤1,800. 60 bottles were left in the rack.")
 }

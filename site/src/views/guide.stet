@@ -39,7 +39,12 @@ view Rules() {
     <Rule title="The family">
       "Five keepers have {family.years_per_keeper} years each, and can each earn "
       "{legacy.laurels_per_keeper} laurels: for two orders, for two wishes, and for the cellar "
-      "that they leave. To fill an order, draw enough good bottles in any one of its three years."
+      "that they leave. To fill an order, sell enough good bottles in any one of its three years."
+    </Rule>
+    <Rule title="The rack">
+      "Bottles from the oldest cask can be laid down, and sold in any later year at that year's "
+      "price. Nothing ages or evaporates in glass. The heir inherits the rack, but it counts "
+      "neither toward the cellar's laurel nor with the bank."
     </Rule>
     <Rule title="Advice">
       "The household costs more with each heir, so the founder's four casks won't do forever. Buy "

@@ -45,6 +45,11 @@ pub view Ledger() {
       "{words.ml(@accounts.sum(it => it.bottled))} was bottled, and "
       "{words.ml(@accounts.sum(it => it.evaporated))} evaporated."
     </p>
+    <p class="bottles">
+      "Since {calendar.first_year} the house has sold "
+      "{game.house.entries.sum(entry => entry.bottles_sold()).with_noun("bottle")}, and has "
+      "{game.house.rack.bottles()} still in the rack. Their vinegar all counts as bottled."
+    </p>
     <data_table.Table table={@table} label="Harvests" cards={false}>
       view cell(account, field) {
         match field {

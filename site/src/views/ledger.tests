@@ -49,3 +49,10 @@ test "a harvest that was followed in one game isn't followed in the next" {
   for button in ["New game", "Begin again", "Work the year"] { tab.click(button) }
   expect tab.value("Follow a harvest") == ""
 }
+
+test "the ledger counts the rack's vinegar as bottled, and gives the bottles sold and racked" {
+  tab = games.open_after(games.laying([20]) + [games.selling(1901, 3)])
+  tab.click("The ledger")
+  expect tab.has_text(css(".totals"), " 54,000 ml was bottled")
+  expect tab.has_text(css(".bottles"), "has sold 73 bottles, and has 17 still in the rack.")
+}

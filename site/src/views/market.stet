@@ -30,5 +30,12 @@ pub view Market() {
         </li>
       }
     </ul>
+    <p class="muted">
+      if calendar.era_after(@year) is some(next) {
+        "Prices go to {next.prices}% in {next.from}."
+      } else {
+        "Prices won't change again."
+      }
+    </p>
   </section>
 }

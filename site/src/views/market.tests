@@ -1,4 +1,4 @@
-import test_tabs { css }
+import test_tabs { css, open_tab }
 import ./games
 
 test "the war takes a fifth off every price, and the plan is paid the price shown" with test_tabs {
@@ -6,4 +6,11 @@ test "the war takes a fifth off every price, and the plan is paid the price show
   expect tab.is_visible("Prices are 80% of usual.")
   expect tab.texts(css(".market b")) == ["₤136", "₤57", "₤32", "₤16", "₤4", "₤1"]
   expect tab.texts(css(".reckoning dt"))[0] == "45 Red seal at ₤16"
+}
+
+test "the market names the next change of prices, until there is none" with test_tabs {
+  expect open_tab("/").is_visible("Prices go to 80% in 1915.")
+  expect games.open_in(1914).is_visible("Prices go to 80% in 1915.")
+  expect games.open_in(1915).is_visible("Prices go to 115% in 1919.")
+  expect games.open_careful_game(1984).is_visible("Prices won't change again.")
 }

@@ -32,6 +32,14 @@ pub fn listed(items: [Text]) -> Text {
 
 pub fn cask_name(cask: Cask) -> Text { "{cask.liters} L {cask.wood.name}" }
 
+pub fn left_in_rack(bottles: Int) -> Text {
+  match bottles {
+    0 => "Nothing was left in the rack."
+    1 => "1 bottle was left in the rack."
+    else => "{bottles} bottles were left in the rack."
+  }
+}
+
 expect [0, 49, 50, 11_250].map(liters) == ["0.0 L", "0.0 L", "0.1 L", "11.3 L"]
 expect [-1200, 0, 5].map(signed_lire) == ["−₤1,200", "₤0", "+₤5"]
 expect [1, 3, 2000].map(part => share(part, 3000)) == ["<0.1%", "0.1%", "66.7%"]
