@@ -28,4 +28,8 @@ pub fn era_of(year: Year) -> Era {
 
 pub fn era_after(year: Year) -> Era? { Era.all.first_where(era => era.from > year) }
 
+// Every era has other prices than the one before it.
+pub fn is_new_era(year: Year) -> Bool { era_of(year) != era_of(year - 1) }
+
+expect Era.all[1..].all(era => era.prices != era_of(era.from - 1).prices)
 expect [1914, 1915, 1918, 1919].map(era_of) == [Era.belle_epoque, :great_war, :great_war, :twenties]

@@ -31,6 +31,28 @@ test "a lull ends when the oldest cask loses its seal" {
   expect house.stock.taste_oldest().seal() == :kitchen
 }
 
+test "a lull ends when the rack has just become full, but not because it still is" {
+  laying = Plan { ..usual, lay_down: 30 }
+  expect (quiet_years(house_in(1909, 4), usual), quiet_years(house_in(1909, 4), laying)) == (3, 2)
+
+  var house = house_in(1907, 2)
+  expect house.play(:grant(:roof))
+    and house.play(:work(Plan { ..laying, bottles: 60, lay_down: 60 }, 1))
+  expect house.rack.free_places() == 0 and quiet_years(house, laying) == 4
+
+  // It has room again after a sale, and then fills in the second year.
+  expect quiet_years(house, laying.selling(1907, 40)) == 2
+}
+
+test "a lull ends at a change of prices only if the rack then holds a bottle" {
+  expect quiet_years(house_in(1914, 4), usual) == 2
+  expect quiet_years(house_in(1914, 4), Plan { ..usual, lay_down: 1 }) == 1
+
+  var house = house_in(1913, 4)
+  expect house.play(:work(Plan { ..usual, lay_down: 1 }, 1))
+  expect (quiet_years(house, usual), quiet_years(house, usual.selling(1913, 1))) == (1, 2)
+}
+
 type StartYear = Int where 1901 <= it <= 2000
 
 test "Work on is the plan and then its routine, and skips no year that needed the keeper" (
@@ -45,8 +67,14 @@ test "Work on is the plan and then its routine, and skips no year that needed th
   years = quiet_years(start, plan)
   var at_once = copy start, stepped = copy start
   expect at_once.play(:work(plan, years)) and stepped.play(:work(plan, 1))
+  var was_full = start.rack.bottles() == start.rack.room
   for _ in 1..years {
     now = stepped.year()
+    is_full = stepped.rack.bottles() == stepped.rack.room
+    expect was_full or not is_full
+    was_full = is_full
+    expect stepped.rack.lots.is_empty()
+      or calendar.era_of(now).prices == calendar.era_of(now - 1).prices
     expect stepped.weather() != :hail
     expect Order.all.all(it => not (it.year <= now <= it.year + 2) or stepped.has_filled(it))
     expect Wish.all.all(it => not (it.year <= now <= it.year + 2) or stepped.granted.has(it))

@@ -167,3 +167,18 @@ test "the reckoning lists each lot at this year's price for its own seal" {
   tab.type(from_lot(1901), "0")
   expect tab.texts(css(".reckoning dt"))[1..3] == ["8 Kitchen of 1907 at ₤4", "Grapes"]
 }
+
+test "Work on stops at a full rack, and at new prices for a racked bottle" {
+  tab = games.open_in(1909)
+  expect tab.is_visible("Work on to 1912")
+  tab.type(lay_down, "30")
+  tab.click("Work on to 1911")
+  expect tab.texts(css(".stored")) == ["60 of its 60 places are taken."]
+  tab.click("Undo")
+  expect tab.count(css(".racked")) == 0 and tab.value(lay_down) == "30"
+
+  later = games.open_in(1914)
+  expect later.is_visible("Work on to 1916")
+  later.type(lay_down, "1")
+  expect later.is_disabled("Work on")
+}
