@@ -84,7 +84,7 @@ pub fn House.play(edit self, move: Move) -> Bool {
   claim (old @entries).is_prefix_of(@entries)
 
   // However many years are worked, the purse gains just what their pages show.
-  claim if result and move is :work(plan, 1) { is_year_later(old self, plan, self) }
+  claim if result and move is :work(plan, 1) { is_year_later(old self, plan, old @weather(), self) }
   claim if move is :work(_, _) { @purse - earned(self) == old @purse - earned(old self) }
 
   // A cask or a wish costs its price, and a wish doesn't touch the cellar.
@@ -226,11 +226,13 @@ spec fn is_set_up(before: Cellar, wood: Wood, liters: Liters, after: Cellar) -> 
 pub data Outcome { stock: Stock, rack: Rack, entry: Entry, purse: Lire }
 
 // What a year would bring. The page shows this beforehand, and `work_year` then makes it so.
-pub fn House.outcome_of(self, plan: Plan) -> Outcome {
-  claim is_outcome(self, plan, result)
+pub fn House.outcome_of(self, plan: Plan) -> Outcome { @outcome_in(plan, @weather()) }
+
+fn House.outcome_in(self, plan: Plan, weather: Weather) -> Outcome {
+  claim is_outcome(self, plan, weather, result)
 
   var stock = @stock
-  made = stock.work_year(plan, @weather())
+  made = stock.work_year(plan, weather)
   drawn = batches.grade_all(made.batches, @stock.stars)
   proof year_promises.the_account_agrees(@stock, plan, made, stock.cellar)
   prove drawn.map(batch => batch.contents) == made.batches
@@ -251,7 +253,7 @@ pub fn House.outcome_of(self, plan: Plan) -> Outcome {
     filled: @open_orders().filter(order => order.is_filled_by(sales)),
     must: made.must,
     evaporated: made.evaporated,
-    grapes: (made.must * plan.grapes.price_after(@weather())).ceil_div(ml_per_liter),
+    grapes: (made.must * plan.grapes.price_after(weather)).ceil_div(ml_per_liter),
     household: @keeper.household,
     interest: books.interest_on(@purse),
     oldest: @stock.taste_oldest(),
@@ -261,7 +263,7 @@ pub fn House.outcome_of(self, plan: Plan) -> Outcome {
 }
 
 // Whether the entry records a true year in the cellar, and the purse has gained just what it shows.
-spec fn is_outcome(house: House, plan: Plan, outcome: Outcome) -> Bool {
+spec fn is_outcome(house: House, plan: Plan, weather: Weather, outcome: Outcome) -> Bool {
   (before, entry) = (house.stock, outcome.entry)
   is_recorded = any made: Yield {
     is_year(before, plan, made, outcome.stock.cellar)
@@ -275,8 +277,8 @@ spec fn is_outcome(house: House, plan: Plan, outcome: Outcome) -> Bool {
       outcome.stock.cellar.bottled.ml_of(harvest)
         == before.cellar.bottled.ml_of(harvest) + bottled_of(entry, harvest)
     })
-    and outcome.stock.stars == before.stars + [plan.grapes.stars_after(house.weather())]
-    and entry.grapes == (entry.must * plan.grapes.price_after(house.weather()) + 999) / 1000
+    and outcome.stock.stars == before.stars + [plan.grapes.stars_after(weather)]
+    and entry.grapes == (entry.must * plan.grapes.price_after(weather) + 999) / 1000
     and outcome.purse == house.purse + balance_of(entry)
 }
 
@@ -287,21 +289,21 @@ fn House.work(edit self, plan: Plan, years: Years) {
   claim old @entries.size < @entries.size <= old @entries.size + years
   claim (old @entries).is_prefix_of(@entries)
   claim @purse - earned(self) == old @purse - earned(old self)
-  claim if years == 1 { is_year_later(old self, plan, self) }
+  claim if years == 1 { is_year_later(old self, plan, old @weather(), self) }
 
-  @work_year(plan)
+  @work_year(plan, @weather())
   for done in 1..years {
     invariant old @entries.size < @entries.size <= old @entries.size + done
     invariant @purse - earned(self) == old @purse - earned(old self)
 
-    if @stage is :working { @work_year(plan.routine()) }
+    if @stage is :working { @work_year(plan.routine(), @weather()) }
   }
 }
 
 // Whether `after` is one year on from `before`, and has that year's entry added to its books.
-spec fn is_year_later(before: House, plan: Plan, after: House) -> Bool {
+spec fn is_year_later(before: House, plan: Plan, weather: Weather, after: House) -> Bool {
   entry = after.entries.last() else return false
-  after.entries == before.entries + [entry] and is_outcome(before, plan, Outcome {
+  after.entries == before.entries + [entry] and is_outcome(before, plan, weather, Outcome {
     stock: after.stock,
     rack: after.rack,
     entry,
@@ -309,11 +311,11 @@ spec fn is_year_later(before: House, plan: Plan, after: House) -> Bool {
   })
 }
 
-fn House.work_year(edit self, plan: Plan) {
+fn House.work_year(edit self, plan: Plan, weather: Weather) {
   proved require @stage is :working
-  claim is_year_later(old self, plan, self)
+  claim is_year_later(old self, plan, weather, self)
 
-  Outcome { stock, rack, entry, purse } = @outcome_of(plan)
+  Outcome { stock, rack, entry, purse } = @outcome_in(plan, weather)
   (@stock, @rack, @purse, @habit) = (stock, rack, purse, plan.routine())
   @entries.push(entry)
   if @is_ruined_by(purse) {
@@ -322,6 +324,14 @@ fn House.work_year(edit self, plan: Plan) {
     @legacies.push(@legacy())
     @stage = if @keeper.heir() is none { :finished } else { :handing_over }
   }
+}
+
+// The house when this keeper's time ends, if the plan is kept to and every later summer is fair.
+pub fn House.foreseen(self, plan: Plan) -> House {
+  var later = copy self
+  if later.stage is :working { later.work_year(plan, @weather()) }
+  while later.stage is :working { later.work_year(plan.routine(), :fair) }
+  later
 }
 
 fn House.legacy(self) -> Legacy {

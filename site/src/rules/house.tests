@@ -116,3 +116,19 @@ test "the rack grows to 300 places, and only under a keeper at work" {
   expect (house.purse, house.rack.room) == (9999 - 2400, 300)
   expect not house_in(1921).allows(:add_room)
 }
+
+test "the purse that's foreseen has this year's weather, sales and order, and then fair years" {
+  var house = House(4)
+  expect house.play(:work(Plan { ..usual, lay_down: 20 }, 2)) and house.weather() == :hail
+  later = house.foreseen(usual.selling(1901, 20).selling(1902, 5))
+
+  // 1903 leaves 1,800. Seventeen years then make 352, less four lire a bottle in the war's four
+  // years, and plus three in the two after it.
+  expect later.purse == 1800 + 17 * 352 - 4 * 45 * 4 + 2 * 45 * 3
+  expect (later.year(), later.rack.bottles(), later.granted.size) == (1921, 15, 0)
+}
+
+test "an order that the routine fills in a later year is foreseen, once" {
+  later = House(4).foreseen(Plan { ..usual, bottles: 70 })
+  expect later.entries.filter(entry => entry.filled.has(:inn)).map(entry => entry.year) == [1903]
+}

@@ -43,6 +43,9 @@ pub fn Plan.routine(self) -> Plan {
   Plan { ..self, most_must: to_the_brim, tap: none, from_rack: Map() }
 }
 
+// The part of a plan that the casks feel.
+pub fn Plan.without_rack(self) -> Plan { Plan { ..self, lay_down: 0, from_rack: Map() } }
+
 pub fn Plan.selling(take self, lot: Year, bottles: Bottles) -> Plan {
   if bottles == 0 { @from_rack.swap_remove(lot) } else { @from_rack[lot] = bottles }
   self

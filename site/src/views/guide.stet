@@ -49,7 +49,8 @@ view Rules() {
     <Rule title="Advice">
       "The household costs more with each heir, so the founder's four casks won't do forever. Buy "
       "casks early, in woods that you lack. After hail, buy less must. Fill a large order from a "
-      "younger cask, if that one is good enough."
+      "younger cask, if that one is good enough. The long view's purse counts on fair weather, and "
+      "leaves out any casks, room or wishes that you'll buy."
     </Rule>
   </div>
 }

@@ -11,9 +11,11 @@ const years_behind = 20
 pub view Outlook() {
   live house = game.house
   live year = @house.year()
-  live planned = forecast.scores(@house.stock, @house.weather(), game.plan, game.plan)
-  live once = forecast.scores(@house.stock, @house.weather(), game.plan, @house.habit)
-  live usual = forecast.scores(@house.stock, @house.weather(), @house.habit, @house.habit)
+  live plan = game.plan.without_rack()
+  live habit = @house.habit.without_rack()
+  live planned = forecast.scores(@house.stock, @house.weather(), @plan, @plan)
+  live once = forecast.scores(@house.stock, @house.weather(), @plan, @habit)
+  live usual = forecast.scores(@house.stock, @house.weather(), @habit, @habit)
 
   // A line is left out if it would only lie under another.
   live lines = {
@@ -26,11 +28,11 @@ pub view Outlook() {
       scores: @planned,
     })
 
-    if game.plan.routine() != @house.habit {
+    if @plan.routine() != @habit {
       drawn.push(Line { stroke: :once, label: "Just this once", from: @year, scores: @once })
     }
 
-    if game.plan != @house.habit {
+    if @plan != @habit {
       drawn.push(Line {
         stroke: :usual,
         label: "Keeping to last year's",
@@ -50,8 +52,24 @@ pub view Outlook() {
 
   <section class="panel outlook">
     <header><h2>"The long view"</h2><p>{summary(@planned, @year)}</p></header>
+    <Prospects/>
     <Chart lines={@lines} aims={[aim]} width={930}/>
   </section>
+}
+
+view Prospects() {
+  live later = game.house.foreseen(game.plan)
+
+  <p class="prospects" class.danger={@later.stage is :ruined}>
+    "Keeping to this plan, "
+    if @later.stage is :ruined {
+      "the bank sells the house after the work of {@later.year() - 1}."
+    } else if @later.purse < 0 {
+      "{@later.keeper.title} leaves a debt of {words.lire(-@later.purse)} in {@later.year()}."
+    } else {
+      "{@later.keeper.title} leaves {words.lire(@later.purse)} in the purse in {@later.year()}."
+    }
+  </p>
 }
 
 pub fn past_line(house: House, most_years: Int) -> Line {

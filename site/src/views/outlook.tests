@@ -1,4 +1,6 @@
-import test_tabs { css, open_tab }
+import test_tabs { BrowserTab, css, open_tab }
+import ../rules/house { Move }
+import ../rules/season { Plan }
 import ./games
 
 with test_tabs
@@ -44,4 +46,30 @@ test "the past runs from the inherited score to where the forecast begins" {
   past = (tab.attribute(css(".line.past"), "points") else "").words().list().map(it => "{it}")
   expect past.size == 11 and past[0] == "26.0,108.0"
   expect (tab.attribute(css(".line.planned"), "points") else "").starts_with(past[10])
+}
+
+fn prospects(tab: BrowserTab) -> Text {
+  tab.texts(css(".prospects"))[0].replace("Keeping to this plan, ", "")
+}
+
+test "the long view gives the purse when the keeper's time ends, or the year of ruin" {
+  tab = open_tab("/")
+  expect prospects(tab) == "Elvira leaves ₤7,190 in the purse in 1921."
+  tab.type("Bottles to lay down", "20")
+  expect prospects(tab) == "Elvira leaves ₤5,990 in the purse in 1921."
+
+  // The rack changes no cask, so no other line is drawn.
+  expect tab.texts(css(".legend li")) == ["Keeping to this plan", "Elvira's aim"]
+
+  tab.type("Bottles to lay down", "0")
+  tab.type(draw, "10")
+  expect prospects(tab) == "the bank sells the house after the work of 1908."
+}
+
+test "in a keeper's last year, the long view is the reckoning, even if that's a debt" {
+  idle = Move.work(Plan { bottles: 0, grapes: :old_vines }, 1)
+  tab = games.open_after(games.laying(List.filled(11, 0)) + List.filled(8, idle))
+  tab.type(draw, "0")
+  debt = tab.texts(css(".total dd"))[0].strip_prefix("−") else panic("it isn't in debt")
+  expect prospects(tab) == "Elvira leaves a debt of {debt} in 1921."
 }
