@@ -49,6 +49,13 @@ body { font-variant-numeric: lining-nums }
   .paper-side:has(.from-rack) { position: static }
 }
 
+/* On a phone the cellar comes first, with the plan directly below it. */
+@media (max-width: 640px) {
+  .cellar-side, .paper-side { display: contents }
+  .cellar-side > .stairs { order: -2 }
+  .paper-side > .paper { order: -1 }
+}
+
 .paper {
   --primary: #7d2230;
   --secondary: #e7d8b8;

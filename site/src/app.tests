@@ -49,6 +49,18 @@ test "the page fits a phone, where the must's slider still follows the draw" {
   expect tab.value("Must for the top cask") == "26"
 }
 
+test "a phone names each cask's wood, and has the plan directly below the cellar" {
+  set_time_limit(120s)
+  tab = games.open_careful_game(1975)
+  tab.resize(360, 740)
+  expect tab.texts(css(".plaque .wood"))
+    == ["Oak", "Acacia", "Juniper", "Oak", "Chestnut", "Chestnut", "Cherry", "Mulberry"]
+  expect tab.is_visible("Mulberry")
+
+  (cellar, plan) = (tab.bounding_box(css(".stairs")), tab.bounding_box(css(".paper")))
+  expect plan.y - (cellar.y + cellar.height) == 10.0
+}
+
 test "random play never breaks the page, early on or around a handover" {
   set_time_limit(120s)
   games.open_in(each(1901, 1907, 1920)).run_random_steps(80)

@@ -22,9 +22,9 @@ text { text-anchor: middle }
   .under-stairs { position: absolute; bottom: 0 }
 }
 
-/* On a phone the picture comes first. It's too small for any lettering but the scores. */
+/* On a phone the picture is too small for any lettering but the scores and the woods. */
 @media (max-width: 640px) {
-  .stairs { order: -1 }
-  .wood, .detail, .age-key { display: none }
+  .detail, .age-key { display: none }
+  .wood { font-size: 28px; translate: var(--nudge) 27px }
   .score { scale: 1.5 }
 }

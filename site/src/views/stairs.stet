@@ -121,6 +121,9 @@ view Plaque(stock: Stock, at: Size, step: Step) {
   cask = stock.cellar.casks[at]
   tasting = stock.taste(at)
 
+  // On a phone, a name that's wider than its step moves left, into the stone under the step above.
+  nudge = min(step.width / 2.0 - 8.0 - F64(cask.wood.title.size) * 7.0, 0.0)
+
   <g class="plaque" transform="translate({step.x} {step.floor})">
     if cask.volume() > 0 {
       <g class="score seal-{tasting.seal().name}">
@@ -128,7 +131,7 @@ view Plaque(stock: Stock, at: Size, step: Step) {
         <text y="33">{words.tenths(tasting.score())}</text>
       </g>
     }
-    <text class="wood" y="57">{cask.wood.title}</text>
+    <text class="wood" y="57" style.--nudge="{nudge}px">{cask.wood.title}</text>
     <text class="detail" y="73">"{cask.liters} L"</text>
     <text class="detail" y="88">
       if cask.volume() > 0 { "{words.tenths(tasting.age)} years" } else { "empty" }
