@@ -64,7 +64,8 @@ pub view RackPanel() {
   </section>
 }
 
-// The bottles lie with their wax toward us, and fill each bay from the bottom.
+// The bottles lie with their wax toward us, and fill each bay from the bottom. Pressing one is
+// a shortcut for its lot's button.
 view Bay(first: Size, places: List<Int>, lots: List<Lot>, on.choose: Int) {
   <svg class="bay" viewBox="-6 -6 212 138">
     <rect class="frame" x="-3" y="-3" width="206" height="132" rx="3"/>
@@ -75,6 +76,7 @@ view Bay(first: Size, places: List<Int>, lots: List<Lot>, on.choose: Int) {
           <g
             class="racked seal-{lots[at].batch.tasting.seal().name}"
             class.odd={at % 2 == 1}
+            role="presentation"
             on.click={on.choose(at)}
           >
             <circle class="glass" r="8.5"/>
