@@ -3,6 +3,7 @@ import ./batches { Batch }
 import ./calendar { Year }
 import ./grading { Seal, Tasting }
 import ./hopes { Order }
+import ./rack_spec { drawn_of, laid_of, sold_of }
 import ./vinegar { Ml }
 
 pub type Lire = Int
@@ -13,11 +14,19 @@ pub const interest_percent = 8
 pub data Sale { year: Year, batch: Batch, bottles: Size }
 
 // Sells a year's batches, but for the bottles of the first that were laid down.
-pub fn sell_fresh(drawn: [Batch], laid_down: Size) -> List<Sale> {
+pub fn sell_fresh(drawn: [Batch], laid_down: Size, year: Year) -> List<Sale> {
+  proved require laid_down == 0
+    or (drawn.size > 0 and laid_down <= drawn[0].contents.harvests.sum() / 100)
+  claim every batch: Batch {
+    sold_of(result, batch) == drawn_of(drawn, batch) - laid_of(drawn, laid_down, batch)
+  }
+
+  claim every sale in result { sale.year == year }
+
   var sales = List<Sale>()
   for i, batch in drawn {
     bottles = batch.bottles() - if i == 0 { laid_down } else { 0 }
-    if bottles > 0 { sales.push(Sale { year: batch.year, batch, bottles }) }
+    if bottles > 0 { sales.push(Sale { year, batch, bottles }) }
   }
 
   sales

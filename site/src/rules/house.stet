@@ -9,12 +9,13 @@ import ./family { Keeper }
 import ./grapes { Weather }
 import ./hopes { Order, Wish }
 import ./legacy { Legacy }
-import ./rack { Lot, Rack, bay_price }
+import ./rack { Rack, Trade, bay_price }
+import ./rack_spec { bottles_in, drawn_of, is_traded, racked_of, sold_of }
 import ./season { Plan, Stock, Yield }
 import ./vinegar { Harvest, Vinegar }
 import ./woods { Wood }
 import ./year_promises
-import ./year_spec { is_year }
+import ./year_spec { bottled_from, is_year }
 
 pub const most_casks = 8
 
@@ -45,12 +46,18 @@ pub type House {
   claim every method {
     every harvest: Harvest { unbooked(self, harvest) == unbooked(old self, harvest) }
   }
+  // Every bottle that's been drawn is in the rack or in exactly one sale, with the contents and the
+  // grade that it was bottled with.
+  claim every batch: Batch {
+    @entries.sum(entry => drawn_of(entry.batches, batch))
+      == racked_of(@rack.lots, batch) + @entries.sum(entry => sold_of(entry.sales, batch))
+  }
   // The cellar, the rack and the purse that wait for an heir are those that the parent was judged
   // on.
   claim if @stage is :handing_over {
     @legacies.last() is some(left)
       and left.stock == @stock
-      and left.racked == @rack.bottles()
+      and left.racked == bottles_in(@rack.lots)
       and left.purse == @purse
   }
 
@@ -97,6 +104,20 @@ pub fn House.play(edit self, move: Move) -> Bool {
   claim if result and move is :grant(wish) {
     @stock == old @stock and @purse == old @purse - wish.cost
   }
+
+  // Room is 60 places for 600 lire, up to 300, for any keeper at work who has the money.
+  claim if move is :add_room {
+    result == (old @stage is :working and old @purse >= 600 and old @rack.room <= 240)
+  }
+
+  claim if result and move is :add_room {
+    @rack.room == old @rack.room + 60 and @purse == old @purse - 600 and @stock == old @stock
+  } else {
+    @rack.room == old @rack.room
+  }
+
+  // Only work puts a bottle in the rack or takes one out, so the heir inherits them all.
+  claim move is :work(_, _) or @rack.lots == old @rack.lots
 
   // A wish that's paid for is recorded, and nothing else gives or takes one.
   claim if result and move is :grant(wish) {
@@ -232,19 +253,14 @@ fn House.outcome_in(self, plan: Plan, weather: Weather) -> Outcome {
   claim is_outcome(self, plan, weather, result)
 
   var stock = @stock
-  made = stock.work_year(plan, weather)
+  made = stock.work_year(plan.without_rack(), weather)
   drawn = batches.grade_all(made.batches, @stock.stars)
   proof year_promises.the_account_agrees(@stock, plan, made, stock.cellar)
+  proof year_promises.batches_come_from_their_casks(@stock, plan, made, stock.cellar)
   prove drawn.map(batch => batch.contents) == made.batches
 
   var rack = @rack
-  from_rack = rack.sell(plan, @year())
-
-  // If the oldest cask gave any bottles, they are the first batch.
-  laid_down = min(min(plan.lay_down, @stock.oldest_draw(plan)), rack.free_places())
-  if laid_down > 0 { rack.lay_down(Lot { batch: drawn[0], bottles: laid_down }) }
-
-  sales = books.sell_fresh(drawn, laid_down) + from_rack
+  Trade { laid_down, sales } = rack.trade(plan, drawn, @stock.oldest_draw(plan), @year())
   entry = Entry {
     year: @year(),
     batches: drawn,
@@ -259,7 +275,7 @@ fn House.outcome_in(self, plan: Plan, weather: Weather) -> Outcome {
     oldest: @stock.taste_oldest(),
   }
 
-  Outcome { stock, rack: rack, entry, purse: @purse + entry.balance() }
+  Outcome { stock, rack, entry, purse: @purse + entry.balance() }
 }
 
 // Whether the entry records a true year in the cellar, and the purse has gained just what it shows.
@@ -272,7 +288,18 @@ spec fn is_outcome(house: House, plan: Plan, weather: Weather, outcome: Outcome)
       and entry.evaporated == made.evaporated
   }
 
+  casks = before.cellar.casks
   is_recorded
+    and entry.year == 1876 + before.stars.size
+    and (every sale in entry.sales { sale.year == entry.year })
+    and is_traded(
+      house.rack,
+      plan,
+      bottled_from(casks, plan, casks.size - 1) / 100,
+      entry.batches,
+      Trade { laid_down: entry.laid_down, sales: entry.sales },
+      outcome.rack,
+    )
     and (every harvest: Harvest {
       outcome.stock.cellar.bottled.ml_of(harvest)
         == before.cellar.bottled.ml_of(harvest) + bottled_of(entry, harvest)
@@ -280,6 +307,14 @@ spec fn is_outcome(house: House, plan: Plan, weather: Weather, outcome: Outcome)
     and outcome.stock.stars == before.stars + [plan.grapes.stars_after(weather)]
     and entry.grapes == (entry.must * plan.grapes.price_after(weather) + 999) / 1000
     and outcome.purse == house.purse + balance_of(entry)
+}
+
+// Whatever a plan lays down or sells from whichever rack, the casks fare as they would without it.
+pub proof fn the_rack_changes_no_cask(house: House, other: House, plan: Plan) {
+  require other.stock == house.stock and other.seed == house.seed
+  claim if house.outcome_of(plan) returns one {
+    if other.outcome_of(plan.without_rack()) returns plain { one.stock == plain.stock }
+  }
 }
 
 pub fn House.is_ruined_by(self, purse: Lire) -> Bool { purse < -@keeper.credit() }

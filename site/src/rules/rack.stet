@@ -2,6 +2,7 @@
 import ./batches { Batch }
 import ./books { Lire, Sale }
 import ./calendar { Year }
+import ./rack_spec { bottles_in, given_by, given_of, is_traded, racked_of, sold_of }
 import ./season { Plan }
 
 // The rack begins as one bay, and more can be added.
@@ -44,13 +45,31 @@ pub fn Rack.add_bay(edit self) {
   @room += bay_places
 }
 
-pub fn Rack.lay_down(edit self, lot: Lot) {
-  proved require lot.bottles <= @free_places()
+pub data Trade { laid_down: Size, sales: List<Sale> }
 
-  @lots.push(lot)
+// Sells from the rack, lays down what then fits, and sells the rest of the year's batches. The
+// oldest cask gave `from_oldest` bottles, which are the first batch if there are any.
+pub fn Rack.trade(edit self, plan: Plan, drawn: [Batch], from_oldest: Size, year: Year) -> Trade {
+  proved require from_oldest == 0
+    or (drawn.size > 0 and drawn[0].contents.harvests.sum() / 100 == from_oldest)
+  claim is_traded(old self, plan, from_oldest, drawn, result, self)
+  claim every sale in result.sales { sale.year == year }
+
+  from_rack = @sell(plan, year)
+  laid_down = min(min(plan.lay_down, from_oldest), @free_places())
+  if laid_down > 0 { @lots.push(Lot { batch: drawn[0], bottles: laid_down }) }
+  Trade { laid_down, sales: books.sell_fresh(drawn, laid_down, year) + from_rack }
 }
 
-pub fn Rack.sell(edit self, plan: Plan, year: Year) -> List<Sale> {
+fn Rack.sell(edit self, plan: Plan, year: Year) -> List<Sale> {
+  claim every batch: Batch {
+    sold_of(result, batch) == given_of(old @lots, plan, batch)
+      and racked_of(@lots, batch) == racked_of(old @lots, batch) - sold_of(result, batch)
+  }
+
+  claim bottles_in(@lots) == bottles_in(old @lots) - (old @lots).sum(lot => given_by(lot, plan))
+  claim @room == old @room and every sale in result { sale.year == year }
+
   var kept = List<Lot>(), sales = List<Sale>()
   for lot in @lots {
     sold = lot.sold_by(plan)
