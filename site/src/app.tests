@@ -1,6 +1,7 @@
 import random
 import test_tabs { css, open_tab }
 import ./rules/house { Move }
+import ./rules/players
 import ./views/games
 
 with test_tabs
@@ -61,9 +62,24 @@ test "a phone names each cask's wood, and has the plan directly below the cellar
   expect plan.y - (cellar.y + cellar.height) == 10.0
 }
 
+test "a century's worth of lots fits a phone, where the oldest can still be sold" {
+  set_time_limit(120s)
+  tab = games.open_after(players.hoarding_moves(2000, 3, 0))
+  tab.resize(360, 740)
+  expect (tab.count(css(".lot")), tab.count(css(".racked"))) == (99, 297)
+  expect not tab.overflows_horizontally(css("html"))
+  tab.type("Bottles to sell from the lot of 1901", "3")
+  expect tab.texts(css(".reckoning dt")).has("3 Red seal of 1901 at ₤27")
+}
+
 test "random play never breaks the page, early on or around a handover" {
   set_time_limit(120s)
   games.open_in(each(1901, 1907, 1920)).run_random_steps(80)
+}
+
+test "random play never breaks a page that has lots to sell and an order to fill" {
+  set_time_limit(120s)
+  games.open_after(games.laying([25, 25])).run_random_steps(60)
 }
 
 test "no screen keeps a tooltip where the keyboard can't reach it" {

@@ -34,6 +34,12 @@ test "a newer lot goes first if its score is lower" {
   expect offered(thinned, usual) == [(1902, 20), (1901, 5)]
 }
 
+test "of two lots with the same score, the older goes first" {
+  house = after([usual, plan_of(45, 20), plan_of(45, 20)])
+  expect house.rack.lots.map(lot => lot.batch.tasting.score()) == [558, 558]
+  expect offered(house, usual) == [(1902, 20), (1903, 5)]
+}
+
 test "a lot that the buyer wouldn't take isn't offered" {
   house = after([plan_of(100, 45), plan_of(100, 0), plan_of(100, 100), plan_of(100, 0)])
   expect house.rack.lots.map(lot => (lot.batch.year, Int(lot.bottles))) == [(1901, 45), (1903, 15)]

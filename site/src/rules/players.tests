@@ -3,7 +3,7 @@ import ./cask { Liters }
 import ./grapes { Vineyard }
 import ./hopes { Wish }
 import ./house { House, Move, cask_price }
-import ./season { Plan, Tap }
+import ./season { Bottles, Plan, Tap }
 import ./woods { Wood }
 
 const shopping_list: List<(Wood, Liters)> = [
@@ -57,4 +57,26 @@ fn careful_plan(house: House) -> Plan {
   }
 
   usual
+}
+
+// The careful player, who also lays down `lay_down` more bottles a year and sells `sell` from every
+// lot. Room for them is bought as it's needed, and the family goes without its wishes.
+pub fn hoarding_moves(until: Int, lay_down: Bottles, sell: Bottles) -> List<Move> {
+  var house = House(4), moves = List<Move>()
+  while house.year() < until {
+    move = match careful_move(house) {
+      _ if house.rack.free_places() < lay_down and house.allows(:add_room) => Move.add_room
+      :work(_, _) | :grant(_) => {
+        plan = careful_plan(house)
+        from_rack = Map.of(house.rack.lots, lot => (lot.batch.year, sell))
+        Move.work(Plan { ..plan, bottles: plan.bottles + lay_down, lay_down, from_rack }, 1)
+      }
+      other => other
+    }
+
+    if not house.play(move) { break }
+    moves.push(move)
+  }
+
+  moves
 }

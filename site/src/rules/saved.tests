@@ -12,10 +12,12 @@ import ./vinegar { Vinegar }
 import ./woods { Wood }
 
 const century: Str = embed "saves/century.json"
+const racked: Str = embed "saves/racked.json"
 const ruined: Str = embed "saves/ruined.json"
 const unfinished: Str = embed "saves/unfinished.json"
 
 const century_record: Str = embed "saves/century.txt"
+const racked_record: Str = embed "saves/racked.txt"
 const ruined_record: Str = embed "saves/ruined.txt"
 const unfinished_record: Str = embed "saves/unfinished.txt"
 
@@ -50,7 +52,7 @@ fn describe(house: House) -> List<Text> {
   lines + house.entries.map(describe_year)
 }
 
-test "a fixed save loads as the house that it always has" {
+test "a fixed save from before the rack loads as the house that it always has" {
   (save, record) =
     each((century, century_record), (ruined, ruined_record), (unfinished, unfinished_record))
   house = json.decode<Saved>(save).replay().house
@@ -59,6 +61,21 @@ test "a fixed save loads as the house that it always has" {
   found = describe(house)
   for i, line in record.lines() { expect found.get(i) == line }
   expect found.size == record.lines().size
+}
+
+fn describe_rack(house: House) -> List<Text> {
+  var lines: List<Text> = ["room for {house.rack.room}, laying down {house.habit.lay_down} a year"]
+  lines += house.legacies.map(it => "{it.name()} sold {it.bottles}, and left {it.racked}")
+  lines + house.rack.lots.map(lot => {
+    "{lot.bottles} of {lot.batch.year} at {lot.batch.tasting.score()}: {describe_vinegar(lot.batch.contents)}"
+  })
+}
+
+test "a fixed save that uses the rack loads as the house that it always has" {
+  Replay { house, refused } = json.decode<Saved>(racked).replay()
+  found = describe(house) + describe_rack(house)
+  for i, line in racked_record.lines() { expect found.get(i) == line }
+  expect found.size == racked_record.lines().size and refused == 0
 }
 
 test "the fixed saves have no refused move, and use every wood, size, grape, seal and hope" {
