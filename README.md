@@ -60,6 +60,8 @@ Three things must always hold:
 - **Heavy selling lowers the quality for about twenty years,** by the table below, and no longer.
 - **A crash or a reload can lose a little.** Stet's guide says that a browser which is killed can
   lose a minute of saves. A plan that hasn't been worked isn't saved at all.
+- **A build from before the rack can't load a game that has used it.** It would sell the bottles that
+  were laid down, and can't read a save that has added room.
 
 ## Where the brief was silent
 
@@ -102,16 +104,25 @@ These hold for every call that returns.
   exactly once.** It draws the bottles that the plan asks for, or else the whole ones over the tap.
   Each batch is a fair sample of its cask as the year began, and each cask ends at the level that
   the plan calls for, to the milliliter.
-- **The batches that are graded, paid for and booked are the very vinegar that left the casks.**
+- **The batches that are graded and booked are the very vinegar that left the casks.**
   Whatever the move, the books gain exactly what's bottled, and their earlier pages never change.
 - **Each batch is graded by its own contents.** Its age, stars and points are those that "How to play"
   describes. No score is under 0 or over 100, and no blend passes for older than its oldest harvest.
-- **Each bottle earns the price of the best seal that its score reaches.** The grapes that are paid
-  for are the must that went in, and a year changes the purse by just what its page shows.
+- **Each bottle that's sold earns that year's price for the best seal that its score reaches.** The
+  grapes that are paid for are the must that went in, and a year changes the purse by just what its
+  page shows.
+- **Every bottle drawn since 1901 is in the rack or in exactly one sale,** with the contents and the
+  grade that it was bottled with. The rack never holds more than its room.
+- **A year sells from each lot what the plan asks, or else all that it has.** It then lays down as
+  many of the oldest cask's bottles as are asked for, drawn and fit, and sells the rest. The casks
+  end the year just as they would if the plan left the rack alone.
+- **Room is 60 places for ₤600, up to 300,** for just those keepers who are at work and have the
+  money. No other move changes the room, and only work moves a bottle in or out.
 - **A new cask takes its place by size,** comes in one of the cooper's sizes, and holds just what the
   cask above it could spare. The other casks and the account are unchanged. A ninth is refused.
-- **The heir gets the very cellar and purse that the parent was judged on.** A refused move changes
-  nothing, a keeper at work is never refused a year, and no cask or wish is bought on credit.
+- **The heir gets the very cellar and purse that the parent was judged on,** and the rack as it was
+  left. A refused move changes nothing, a keeper at work is never refused a year, and no cask or wish
+  is bought on credit.
 - **Only work makes time pass or writes in the books.** A wish that's paid for is recorded, and keys
   that are on offer can always be taken, by the next in line.
 
@@ -124,6 +135,8 @@ These hold for every call that returns.
   keeper's time ends.
 - Of **Work on**, they cover each year, and the totals of its bottles and money. How many years it
   works, and that it does nothing more than repeat the plan's routine, is only tested.
+- They count the rack's bottles by batch. That each year has one lot, and that the lots stand in
+  order, is only tested. So is the number of bottles that a farewell counts as sold.
 - They allow a share to be rounded either way. So they show that the animation does the year's chores
   in order, but only a test shows that it matches the year to the milliliter.
 - They end at the books. The shelf, the ledger and all else that's drawn or saved is only tested.
@@ -135,17 +148,21 @@ writes to storage, but that it spares another tab's moves is only tested.
 
 ## What's only tested
 
-Prices, orders, wishes, laurels, ruin and the forecast are tested by examples, which try both sides
+Prices, orders, wishes, laurels, ruin and the long view are tested by examples, which try both sides
 of each order's terms, of the bank's limit and of the cellar's laurel. Generated games check that no
 hope is met twice, that the purse agrees with the books, and that **Work on** skips no year that needs
 the keeper. A scripted player finishes the century in six different runs of weather, with 15 to 21
 laurels. saves/every_laurel.json wins all 25 in the first game's weather. In other weather, that may
 not be possible.
 
-**A saved game goes on loading as the same house.** site/src/rules/saves/ has three fixed saves, each
-beside a record of its house: every year's books, and every cask's harvests and woods. Between them
-they use every wood, size, vineyard, seal, order and wish. If one fails, people's games have changed
-too, so mend the rules and don't record it again.
+Generated games also compare the rack with a plain pile of single bottles, and an order's offer with
+adding one bottle at a time until the order is filled.
+
+**A saved game goes on loading as the same house.** site/src/rules/saves/ has four fixed saves, each
+beside a record of its house: every year's books, and every cask's harvests and woods. Three are from
+before the rack, and between them use every wood, size, vineyard, seal, order and wish. The fourth
+uses the rack. If one fails, people's games have changed too, so mend the rules and don't record it
+again.
 
 **Heavy selling lasts for about twenty years,** and only a trace is left after thirty. These are the
 points that the oldest cask is behind, after selling 100 bottles a year in place of 45:
@@ -157,14 +174,15 @@ points that the oldest cask is behind, after selling 100 bottles a year in place
 | 5, with eight casks   |           4.5 |            2.2 |            1.3 |            0.5 |
 
 Page tests read back the page's figures and drawings. They try Undo, two tabs, a tab that has missed
-another's move, a fixed save, a damaged save, a phone's screen and random play. In drawn games, they
-compare what the daybook and the cooper say with what then happens.
+another's move, a fixed save, a damaged save, a phone's screen, a rack of 99 lots and random play. In
+drawn games, they compare what the daybook and the cooper say with what then happens.
 
 ## The code
 
 - site/src/rules/ has the rules, with no vars or views. They build on each other in this order:
-  shares, vinegar, cask, cellar, season and house. year_spec says what a year has to do, and
-  year_promises what follows from that. Neither of those two is ever run.
+  shares, vinegar, cask, cellar, season, batches, books, rack and house. year_spec says what a year
+  has to do, year_promises what follows from that, and rack_spec where its bottles have to go. None
+  of those three is ever run.
 - site/src/game.stet has the state. A save is a seed and a list of moves, which are replayed through
   the rules. So a change to prices or scoring would change the games that people have saved, which
   the fixed saves are there to catch.
@@ -175,5 +193,6 @@ The page uses Stet's look, icons, dialog, tabs, tooltips and data_table. It leav
 - extra/undo, since dropping the last saved move does the job, and still works after a reload.
 - extra/sortable, since casks stand in order of size, and can't be rearranged.
 - extra/zoomable, since the whole cellar is always in view, and choosing a cask gives its details.
+- data_table for the rack's lots, which are bottles to choose and sliders in the plan, and no table.
 - toasts, since each result stays on the page, on its card or in the books.
 - combobox, since the browser's own select is enough for a list of years or of casks.
