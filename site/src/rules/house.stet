@@ -247,7 +247,11 @@ spec fn is_set_up(before: Cellar, wood: Wood, liters: Liters, after: Cellar) -> 
 pub data Outcome { stock: Stock, rack: Rack, entry: Entry, purse: Lire }
 
 // What a year would bring. The page shows this beforehand, and `work_year` then makes it so.
-pub fn House.outcome_of(self, plan: Plan) -> Outcome { @outcome_in(plan, @weather()) }
+pub fn House.outcome_of(self, plan: Plan) -> Outcome {
+  claim is_outcome(self, plan, @weather(), result)
+
+  @outcome_in(plan, @weather())
+}
 
 fn House.outcome_in(self, plan: Plan, weather: Weather) -> Outcome {
   claim is_outcome(self, plan, weather, result)
