@@ -13,15 +13,37 @@ It's written in Stet, whose pages are experimental. It has been tried only in Ch
 ## Playing
 
 Each autumn, choose how many bottles to draw and which grapes to buy, and press **Work the year**.
-The long view shows where that plan leads, for the oldest cask and for the purse. Buy casks in new
-woods, and choose any cask, lot or shelved bottle to see its harvests. Each keeper can earn five
-laurels: two for buyers' orders, two for the family's wishes, and one for the cellar that's left to
-the heir. The first four tempt you to sell, and the last asks you not to. Too much debt loses the
-house.
+The long view shows where that plan leads, for the oldest cask and for the purse. Buy or replace
+casks to add new woods, and choose any cask, lot or shelved bottle to see its harvests. Each keeper
+can earn five laurels: two for buyers' orders, two for the family's wishes, and one for the cellar
+that's left to the heir. The first four tempt you to sell, and the last asks you not to. Too much
+debt loses the house.
 
 The game is saved in the browser. Undo goes back as far as the day that the keeper took the keys.
 Tabs share one game. If one of them changes it, the others withdraw any open question or tasting,
 and a choice that's made in a tab which has fallen behind is dropped, even a new game.
+
+## Replacing a cask
+
+- **The price.** A keeper at work can replace any cask with one in any of the cooper's woods and
+  sizes, even on full stairs. It costs the new cask's usual price, and is never on credit. The cooper
+  takes the old one away for nothing.
+- **The vinegar** is all poured across, with what lies under the tap. The new cask isn't topped up
+  until the year's work, and has its own tap, loss and taste of wood.
+- **It has to fit.** A cask that's too small for what the old one holds now is refused, since no cask
+  may exceed its capacity and no milliliter may be lost. A smaller one that holds it all is allowed.
+- **Its place** is the old one's step, or else the nearest that keeps the stairs in order of size.
+- **The cooper** first says where it will stand, and draws the forecast with and without it. He warns
+  if another cask will become the oldest, whether that's the one above or the new one itself.
+- **The plan** is kept, but for its tap of a younger cask. Undo takes the replacement back.
+- **A farewell** gives the oldest cask's score as the keeper found it, before any replacement.
+
+Three things must always hold:
+
+- Just after a replacement, the vinegar that was poured across has the harvests, years in wood and
+  score that it had before.
+- Replacing a cask costs exactly its price, takes no time, and leaves the rack and the shelf alone.
+- Every earlier save loads as the same house.
 
 ## The rack
 
@@ -32,7 +54,8 @@ and a choice that's made in a tab which has fallen behind is dropped, even a new
   year's sales from the rack, and the rest are sold. The number carries over, like the draw.
 - **In glass,** nothing ages or evaporates. A lot shows the harvests and tasting of its whole batch.
 - **Selling.** The plan can sell any bottles from earlier lots, for this year only, at this year's
-  price for each seal. The shelf shows when and for what each batch's bottles sold.
+  price for each seal. One button plans to sell every lot, and another to sell none. The shelf shows
+  when and for what each batch's bottles sold.
 - **Orders** count all the suitable bottles that are sold in one year, fresh or racked. If the rack
   can make up all that a plan lacks, the order's card offers to add just those bottles: the lowest
   score first, and then the oldest lot.
@@ -65,7 +88,8 @@ Three things must always hold:
 
 ## Where the brief was silent
 
-- A cask's last quarter is under its tap. Only evaporation takes it lower.
+- A cask's last quarter is under its tap. Only evaporation takes it lower, though a large new cask
+  can begin with less.
 - If the oldest cask can't meet the draw, it gives what it can, and the page reads "19 of 100".
   Later years go back to the whole draw.
 - One younger cask may also be tapped each year, which is how a bottle can come from any cask.
@@ -77,8 +101,8 @@ Three things must always hold:
 - The rack has "just become full" if it's full after a year and wasn't before it. A year that sells
   from a full rack and fills it again doesn't stop **Work on**.
 - A saved plan that asks a lot for more than it has gets what there is, as with a cask.
-- The stairs hold eight casks, in order of size, and none is ever sold or moved. The one at the foot
-  is called the oldest. A new one is filled from the cask above it, as far as that can spare.
+- The stairs hold eight casks, in order of size, and none is ever sold. The one at the foot is called
+  the oldest. An extra one is filled from the cask above it, as far as that can spare.
 - The taste of a wood belongs to the vinegar, and travels down the stairs with it.
 - The cooper makes casks of 10, 15, 25, 40, 60, 80 and 100 liters. A saved move that the rules refuse,
   such as one that buys 37 liters, is skipped with a notice, and the rest of the save loads.
