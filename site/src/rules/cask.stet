@@ -43,6 +43,15 @@ pub fn Cask.receive(edit self, poured: Vinegar) {
   @contents.mix_in(poured)
 }
 
+pub fn Cask.fits_in(self, liters: Liters) -> Bool { @volume() <= liters * ml_per_liter }
+
+// A new cask with all of this one's vinegar, including what's under the tap.
+pub fn Cask.poured_into(self, wood: Wood, liters: Liters) -> Cask {
+  proved require @fits_in(liters)
+
+  Cask { wood, liters, contents: @contents }
+}
+
 // Lets a year pass, and returns what evaporated.
 pub fn Cask.rest(edit self) -> Vinegar {
   claim rested(old self, result, self)

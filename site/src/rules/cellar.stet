@@ -54,6 +54,56 @@ pub fn Cellar.install(edit self, wood: Wood, liters: Liters) {
   @casks.insert(@place_for(liters), Cask(wood, liters))
 }
 
+// Vinegar is never spilled, so a cask can only be replaced by one that holds it all.
+pub fn Cellar.can_replace(self, at: Size, liters: Liters) -> Bool {
+  @casks.get(at) is some(cask) and cask.fits_in(liters)
+}
+
+// A replacement passes only the casks that it has to, and so never one of its own size.
+pub fn Cellar.place_for_replacement(self, at: Size, liters: Liters) -> Size {
+  require at < @casks.size
+
+  if liters < @casks[at].liters { return @place_for(liters) - 1 }
+  @casks[..at].find_where(cask => cask.liters < liters) else at
+}
+
+pub fn Cellar.replace(edit self, at: Size, wood: Wood, liters: Liters) {
+  proved require @can_replace(at, liters)
+  claim is_replaced(old self, at, wood, liters, self)
+
+  place = @place_for_replacement(at, liters)
+  retired = @casks.remove(at)
+  @casks.insert(place, retired.poured_into(wood, liters))
+}
+
+// Whether a new cask has the very vinegar of the one that was at `at`, and stands as near to that
+// step as the order of sizes allows. The other casks and the account are as they were.
+pub spec fn is_replaced(
+  before: Cellar,
+  at: Size,
+  wood: Wood,
+  liters: Liters,
+  after: Cellar,
+) -> Bool {
+  retired = before.casks.get(at) else return false
+  others = before.casks[..at] + before.casks[at + 1..]
+  has_same_account(before, after) and any place, added in after.casks {
+    added.wood == wood
+      and added.liters == liters
+      and added.contents == retired.contents
+      and after.casks[..place] + after.casks[place + 1..] == others
+      and every step in 0..=others.size {
+        if is_in_order_at(step, liters, others) { (place - at).abs() <= (step - at).abs() }
+      }
+  }
+}
+
+spec fn is_in_order_at(step: Int, liters: Liters, others: [Cask]) -> Bool {
+  every i, cask in others {
+    if i < step { cask.liters >= liters } else { cask.liters <= liters }
+  }
+}
+
 pub spec fn has_same_account(before: Cellar, after: Cellar) -> Bool {
   after.bought == before.bought
     and after.bottled == before.bottled

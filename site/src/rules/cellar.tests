@@ -36,3 +36,33 @@ test "a new cask takes its place by size" {
   cellar.install(:mulberry, 15)
   expect cellar.casks.map(cask => cask.wood) == [Wood.acacia, :oak, :mulberry, :juniper, :cherry]
 }
+
+test "a replacement gets all the old cask's vinegar, and isn't topped up" {
+  before = two_casks()
+  var cellar = copy before
+  cellar.replace(1, :juniper, 25)
+  expect cellar.casks[0] == before.casks[0] and cellar.casks[1].contents == before.casks[1].contents
+  expect (cellar.casks[1].wood, cellar.casks[1].spare()) == (Wood.juniper, 10_000 - 6250)
+}
+
+test "a replacement has to hold the old cask's vinegar, to the milliliter" {
+  var cellar = two_casks()
+  _ = cellar.work(:bottle(0, 9999))
+  expect cellar.can_replace(0, 25) and not cellar.can_replace(0, 15)
+  _ = cellar.work(:bottle(0, 1))
+  expect cellar.can_replace(0, 15) and not cellar.can_replace(0, 10)
+  expect not cellar.can_replace(2, 100)
+}
+
+test "a replacement moves the fewest steps, and never past a cask of its own size" {
+  cases: List<(Size, Liters, Int)> = [
+    (1, 25, 1), (2, 25, 2), (3, 25, 3), (2, 40, 1), (2, 60, 1), (2, 80, 0), (2, 15, 3), (2, 10, 3),
+    (0, 25, 0), (0, 15, 3), (4, 25, 4), (4, 40, 1), (5, 10, 5), (5, 15, 4), (4, 10, 4), (0, 100, 0),
+  ]
+
+  (at, liters, place) = cases[each(0..cases.size)]
+  var cellar = Cellar(:oak, 60)
+  for size in [25, 25, 25, 10, 10] { cellar.install(:oak, size) }
+  cellar.replace(at, :cherry, liters)
+  expect cellar.casks.find_where(cask => cask.wood is :cherry) == place
+}
