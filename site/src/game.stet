@@ -35,7 +35,7 @@ pub fn play(move: Move) {
   if move is :work(worked, 1) { playback.show(@house.stock, worked) } else { playback.stop() }
   @draft = match move {
     :work(_, _) => none
-    :buy_cask(_, _) => without_tap(@plan)
+    :buy_cask(_, _) | :replace_cask(_, _, _) => without_tap(@plan)
     :grant(_) | :take_keys | :add_room => @draft
   }
 
@@ -49,7 +49,7 @@ pub fn undo() {
   var moves = copy @current.moves
   @draft = match moves.pop() {
     some(:work(undone, _)) => undone
-    some(:buy_cask(_, _)) => without_tap(@plan)
+    some(:buy_cask(_, _) | :replace_cask(_, _, _)) => without_tap(@plan)
     else => @draft
   }
 

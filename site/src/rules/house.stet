@@ -4,7 +4,7 @@ import ./batches { Batch, are_batches_of }
 import ./books { Entry, Lire, Sale, balance_of }
 import ./calendar { Year }
 import ./cask { Liters, gave, ml_in, ml_per_liter, over_tap }
-import ./cellar { Cellar, has_same_account }
+import ./cellar { Cellar, has_same_account, is_replaced }
 import ./family { Keeper }
 import ./grapes { Weather }
 import ./hopes { Order, Wish }
@@ -26,7 +26,15 @@ pub type Stage = working | handing_over | finished | ruined
 
 pub type Years = Int where 1 <= it <= 5
 
-pub type Move = work(Plan, Years) | buy_cask(Wood, Liters) | grant(Wish) | take_keys | add_room
+// A cask to replace is named by its place, counted from the top.
+pub type Move =
+  | work(Plan, Years)
+  | buy_cask(Wood, Liters)
+  | grant(Wish)
+  | take_keys
+  | add_room
+  | replace_cask(Size, Wood, Liters)
+
 pub Move is Json
 
 pub type House {
@@ -105,6 +113,23 @@ pub fn House.play(edit self, move: Move) -> Bool {
     @stock == old @stock and @purse == old @purse - wish.cost
   }
 
+  // Any keeper at work who has the money can replace any cask, however many there are, with one of
+  // the cooper's that holds its vinegar.
+  claim if move is :replace_cask(at, wood, liters) {
+    result
+      == (old @stage is :working
+        and old @purse >= cask_price(wood, liters)
+        and cask.sizes.has(liters)
+        and old @stock.cellar.casks.get(at) is some(retired)
+        and ml_in(retired) <= liters * 1000)
+  }
+
+  claim if result and move is :replace_cask(at, wood, liters) {
+    is_replaced(old @stock.cellar, at, wood, liters, @stock.cellar)
+      and @purse == old @purse - cask_price(wood, liters)
+      and (@keeper, @stage, @habit) == old (@keeper, @stage, @habit)
+  }
+
   // Room is 60 places for 600 lire, up to 300, for any keeper at work who has the money.
   claim if move is :add_room {
     result == (old @stage is :working and old @purse >= 600 and old @rack.room <= 240)
@@ -153,6 +178,7 @@ pub fn House.play(edit self, move: Move) -> Bool {
     :grant(wish) => @grant(wish)
     :take_keys => @take_keys()
     :add_room => @add_room()
+    :replace_cask(at, wood, liters) => @replace_cask(at, wood, liters)
   }
 
   true
@@ -167,6 +193,11 @@ pub fn House.allows(self, move: Move) -> Bool {
     :grant(wish) => @can_spend(wish.cost) and @open_wishes().has(wish)
     :take_keys => @stage is :handing_over
     :add_room => @can_spend(bay_price) and @rack.can_grow()
+    :replace_cask(at, wood, liters) => {
+      cask.sizes.has(liters)
+        and @can_spend(cask_price(wood, liters))
+        and @stock.cellar.can_replace(at, liters)
+    }
   }
 }
 
@@ -211,6 +242,13 @@ fn House.buy_cask(edit self, wood: Wood, liters: Liters) {
 
   @purse -= cask_price(wood, liters)
   set_up_cask(edit @stock.cellar, wood, liters)
+}
+
+fn House.replace_cask(edit self, at: Size, wood: Wood, liters: Liters) {
+  proved require @stage is :working and @stock.cellar.can_replace(at, liters)
+
+  @purse -= cask_price(wood, liters)
+  @stock.cellar.replace(at, wood, liters)
 }
 
 // A new cask is filled from the one above it. At the top of the stairs, it waits for the must.

@@ -1,3 +1,6 @@
+import ./players
+import ./grading
+
 const usual = season.founders_plan
 
 test "a year's books add up" {
@@ -131,4 +134,101 @@ test "the purse that's foreseen has this year's weather, sales and order, and th
 test "an order that the routine fills in a later year is foreseen, once" {
   later = House(4).foreseen(Plan { ..usual, bottles: 70 })
   expect later.entries.filter(entry => entry.filled.has(:inn)).map(entry => entry.year) == [1903]
+}
+
+fn stairs_of(house: House) -> List<(Int, Wood)> {
+  house.stock.cellar.casks.map(it => (Int(it.liters), it.wood))
+}
+
+fn level_and_score(house: House, at: Size) -> (Int, Int) {
+  (house.stock.cellar.casks[at].volume(), house.stock.taste(at).score())
+}
+
+test "a replaced cask's vinegar is as it was, and takes the new wood's taste from then on" {
+  var house = House(4)
+  expect house.play(:replace_cask(2, :cherry, 25)) and house.purse == 195
+  expect stairs_of(house) == [(60, Wood.oak), (40, :chestnut), (25, :cherry), (15, :mulberry)]
+  expect level_and_score(house, 2) == (23_500, 464)
+  expect grading.years_in(house.stock.cellar.casks[2].contents, :cherry) == 0
+
+  expect house.play(:work(usual, 1)) and house.purse == 547
+  expect level_and_score(house, 2) == (23_750, 475)
+  expect grading.years_in(house.stock.cellar.casks[2].contents, :cherry) == 10
+}
+
+test "a larger cask has its own tap, and is topped up by the year's work" {
+  var house = House(4)
+  expect house.play(:replace_cask(3, :mulberry, 25)) and house.purse == 600 - 315
+  expect level_and_score(house, 3) == (13_950, 556) and house.stock.cellar.casks[3].spare() == 7700
+
+  expect house.play(:work(usual, 1)) and house.purse == 417
+  expect house.entries[0].sales.map(it => (it.bottles, it.batch.tasting.seal())) == [(45, :red)]
+  expect level_and_score(house, 3) == (23_250, 535)
+}
+
+test "a cask that's too small for the vinegar is refused, but a smaller one that holds it isn't" {
+  var house = House(4)
+  expect not house.play(:replace_cask(3, :chestnut, 10)) and house == House(4)
+
+  // The empty cask at the top can go all the way down, where it has nothing to bottle.
+  expect house.play(:buy_cask(:chestnut, 60)) and house.play(:replace_cask(0, :chestnut, 10))
+  expect level_and_score(house, 4) == (0, 0)
+  expect house.play(:work(usual, 1)) and house.entries[0].sales.is_empty()
+  expect level_and_score(house, 4).0 == 9400
+}
+
+test "a cask is replaced only by a keeper at work, in the cooper's sizes, and never on credit" {
+  move = Move.replace_cask(2, :cherry, 25)
+  expect House { ..House(4), purse: 405 }.allows(move)
+  expect not House { ..House(4), purse: 404 }.allows(move)
+  expect not House(4).allows(:replace_cask(2, :cherry, 26))
+  expect not House(4).allows(:replace_cask(4, :cherry, 25))
+
+  var house = house_in(1921)
+  expect not house.play(move) and house.play(:take_keys) and house.play(move)
+}
+
+type StartYear = Int where 1901 <= it <= 2000
+type Place = Int where 0 <= it <= 8
+type SizeNumber = Int where 0 <= it <= 6
+type Step = year(Plan) | replace(Place, Wood, SizeNumber)
+
+// The model is written from the rules in README.md, and moves the new cask one step at a time.
+test "a replacement agrees with a plain model" (start: StartYear, steps: List<Step>) {
+  var house = House(4)
+  for move in players.hoarding_moves(start, 2, 0) { expect house.play(move) }
+  for step in steps {
+    before = copy house
+    match step {
+      :year(plan) => _ = house.play(:take_keys) or house.play(:work(plan, 1))
+      :replace(at, wood, number) => {
+        liters = cask.sizes[number]
+        (cellar, price) = (before.stock.cellar, wood.price * (liters + 20) / 2)
+        fits = at < cellar.casks.size and cellar.casks[at].volume() <= liters * 1000
+        is_allowed = fits and before.stage is :working and before.purse >= price
+        expect house.play(:replace_cask(at, wood, liters)) == is_allowed
+        if not is_allowed {
+          expect house == before
+          continue
+        }
+
+        var stairs = cellar.casks.map(it => (it.liters, it.wood, it.contents)), place = at
+        stairs[at] = (liters, wood, cellar.casks[at].contents)
+        while place > 0 and stairs[place - 1].0 < liters {
+          stairs.swap(place - 1, place)
+          place -= 1
+        }
+
+        while place + 1 < stairs.size and stairs[place + 1].0 > liters {
+          stairs.swap(place, place + 1)
+          place += 1
+        }
+
+        expect house.stock.cellar.casks.map(it => (it.liters, it.wood, it.contents)) == stairs
+        expect house.stock.taste(place) == before.stock.taste(at)
+        expect (house.purse, house.year()) == (before.purse - price, before.year())
+        expect house.rack == before.rack and house.entries == before.entries
+      }
+    }
+  }
 }

@@ -126,6 +126,17 @@ test "a save gets a cask only in a size that the cooper makes" {
   expect made == [10, 15, 25, 40, 60, 80, 100]
 }
 
+// The casks that the cooper has taken away.
+fn retired_in(game: Saved) -> List<cask.Cask> {
+  var house = House(game.seed), retired = List<cask.Cask>()
+  for move in game.moves {
+    casks = copy house.stock.cellar.casks
+    if house.play(move) and move is :replace_cask(at, _, _) { retired.push(casks[at]) }
+  }
+
+  retired
+}
+
 // A game is short unless it's played well, so these moves carry on from partway through a good one.
 type Opening = Int where 0 <= it <= 117
 
@@ -151,7 +162,7 @@ test "any moves leave a house that keeps the game's rules, and that loads again"
   expect Set.of(orders).size == orders.size and Set.of(house.granted).size == house.granted.size
 
   // The purse has what the books say, less what went on casks, wishes and room.
-  price_of_all = casks.sum(it => cask_price(it.wood, it.liters))
+  price_of_all = (casks + retired_in(game)).sum(it => cask_price(it.wood, it.liters))
   price_of_inherited = 880 + 300 + 225 + 245
   spent = price_of_all - price_of_inherited + house.granted.sum(wish => wish.cost)
   on_room = (house.rack.room - 60) * 10
