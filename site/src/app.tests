@@ -91,7 +91,13 @@ test "no screen keeps a tooltip where the keyboard can't reach it" {
     expect tab.count(out_of_reach) == 0
   }
 
-  for sheet in ["How to play", "Buy a cask", "Taste cask 1, the 60 L oak", "Red seal of 1901"] {
+  for sheet in [
+    "How to play",
+    "Buy a cask",
+    "Replace a cask",
+    "Taste cask 1, the 60 L oak",
+    "Red seal of 1901",
+  ] {
     if tab.is_disabled(sheet) { continue }
     tab.press_in(sheet, "enter")
     expect (tab.count(css("dialog")), tab.count(out_of_reach)) == (1, 0)

@@ -10,6 +10,7 @@ const changes: List<(Int, List<Text>)> = [
   (1901, ["Work the year"]),
   (1901, ["Work on to 1903"]),
   (1901, ["Buy a cask", "Buy for ₤315"]),
+  (1901, ["Replace a cask", "Replace for ₤315"]),
   (1901, ["Add 60 places for ₤600"]),
   (1907, ["Pay ₤800"]),
   (1902, ["Undo"]),

@@ -7,3 +7,5 @@
   background: repeating-linear-gradient(176deg, #0000 0 3px, #0002 3px 4px), var(--wood);
 }
 .woods small { font-size: 0.8rem }
+.casks { --choice-width: 88px }
+.casks b, .casks small { font-size: 0.8rem }

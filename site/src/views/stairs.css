@@ -1,5 +1,4 @@
 .stairs {
-  position: relative;
   border: 1px solid var(--border);
   border-radius: 14px;
   overflow: hidden;
@@ -17,10 +16,6 @@ text { text-anchor: middle }
 .detail, .age-key { fill: #d3c0a2; font-size: 13px }
 
 .under-stairs { display: flex; flex-wrap: wrap; align-items: center; gap: 8px; padding: 10px }
-
-@media (min-width: 1240px) {
-  .under-stairs { position: absolute; bottom: 0 }
-}
 
 /* On a phone the picture is too small for any lettering but the scores and the woods. */
 @media (max-width: 640px) {

@@ -5,7 +5,7 @@ import ../rules/cask { Cask }
 import ../rules/season { Stock }
 import ./barrel { Barrel, BarrelDefs }
 import ./bottle { BottleDefs }
-import ./cooper { CooperButton }
+import ./cooper { CooperButton, ReplaceButton }
 import ./layers
 import ./ledger { Follower }
 import ./pours { Pours }
@@ -48,7 +48,7 @@ pub view Stairs() {
         <Pours stock={@stock} pours={@stock.rehearse(game.plan)} current={none} places={@places}/>
       }
     </svg>
-    <div class="under-stairs"><CooperButton/><Follower/></div>
+    <div class="under-stairs"><CooperButton/><ReplaceButton/><Follower/></div>
     if @tasted is some(at) { <CaskSheet at={at} on.close={@tasted = none}/> }
   </section>
 }
