@@ -6,6 +6,7 @@ import ./calendar { Year }
 import ./cask { Liters, gave, ml_in, ml_per_liter, over_tap }
 import ./cellar { Cellar, has_same_account, is_replaced }
 import ./family { Keeper }
+import ./grading { Tenths }
 import ./grapes { Weather }
 import ./hopes { Order, Wish }
 import ./legacy { Legacy }
@@ -49,6 +50,8 @@ pub type House {
   pub readonly entries: List<Entry> = [],
   pub readonly granted: List<Wish> = [],
   pub readonly legacies: List<Legacy> = [],
+  // The oldest cask's score, if this keeper replaced a cask before the books had recorded it.
+  score_found: Tenths? = none,
 }
   // Whatever is done, the batches in the books gain exactly what is bottled, harvest by harvest.
   claim every method {
@@ -247,6 +250,10 @@ fn House.buy_cask(edit self, wood: Wood, liters: Liters) {
 fn House.replace_cask(edit self, at: Size, wood: Wood, liters: Liters) {
   proved require @stage is :working and @stock.cellar.can_replace(at, liters)
 
+  if @year() == @keeper.first_year() and @score_found is none {
+    @score_found = @stock.taste_oldest().score()
+  }
+
   @purse -= cask_price(wood, liters)
   @stock.cellar.replace(at, wood, liters)
 }
@@ -415,7 +422,7 @@ fn House.legacy(self) -> Legacy {
   entries = @entries.filter(entry => @keeper.keeps(entry.year))
   Legacy {
     keeper: @keeper,
-    score_found: entries[0].oldest.score(),
+    score_found: @score_found else entries[0].oldest.score(),
     stock: @stock,
     purse: @purse,
     bottles: entries.sum(entry => entry.bottles_sold()),
@@ -434,4 +441,5 @@ pub fn House.laurels(self) -> Int {
 fn House.take_keys(edit self) {
   @keeper = @keeper.heir() else panic("the last keeper doesn't hand over")
   @stage = :working
+  @score_found = none
 }
