@@ -12,7 +12,7 @@ test "the founder's note stays until the first year is worked, and the rules are
   tab.click("Work the year")
   expect tab.count(css("blockquote")) == 0
   tab.click("How to play")
-  expect tab.is_visible("The grade")
+  expect tab.is_visible("The grade") and tab.has_text(css(".rules"), "replace any cask")
   tab.click("Close")
   expect not tab.is_visible("The grade")
 }

@@ -1,6 +1,7 @@
 // The founder's note on the first screen, and the rules in full.
 import icons { Icon }
 import ../rules/family
+import ../rules/house
 import ../rules/legacy
 import ./sheet { Sheet }
 
@@ -29,12 +30,17 @@ view Rules() {
     <Rule title="A year">
       "Choose how many 100 ml bottles to draw, and which grapes to cook into must. Each cask is "
       "topped up from the one above, the must goes in at the top, and the air takes its share. "
-      "A cask's last quarter is under its tap, so it can never be emptied."
+      "A cask's last quarter is under its tap, so it can never be drawn dry."
     </Rule>
     <Rule title="The grade">
       "Buyers taste what is in the bottle, whichever cask it came from. Average age earns two "
       "points a year for twenty years, and one a year for twenty more. Grapes earn four points a "
       "star. Each wood earns up to four, and twenty in all. Choose any cask to taste it."
+    </Rule>
+    <Rule title="The cooper">
+      "Buy extra casks until there are {house.most_casks}, or replace any cask for the new one's "
+      "price. All its vinegar is poured across, so it has to fit, and it isn't topped up until the "
+      "year's work. Casks stand in order of size, so a change of size can make another the oldest."
     </Rule>
     <Rule title="The family">
       "Five keepers have {family.years_per_keeper} years each, and can each earn "
@@ -48,9 +54,9 @@ view Rules() {
     </Rule>
     <Rule title="Advice">
       "The household costs more with each heir, so the founder's four casks won't do forever. Buy "
-      "casks early, in woods that you lack. After hail, buy less must. Fill a large order from a "
-      "younger cask, if that one is good enough. The long view's purse counts on fair weather, and "
-      "leaves out any casks, room or wishes that you'll buy."
+      "casks early, in woods that you lack, and replace those whose wood you have twice. After hail, "
+      "buy less must. Fill a large order from a younger cask, if that one is good enough. The long "
+      "view's purse counts on fair weather, and leaves out any casks, room or wishes that you'll buy."
     </Rule>
   </div>
 }
