@@ -70,6 +70,8 @@ test "a century's worth of lots fits a phone, where the oldest can still be sold
   expect not tab.overflows_horizontally(css("html"))
   tab.type("Bottles to sell from the lot of 1901", "3")
   expect tab.texts(css(".reckoning dt")).has("3 Red seal of 1901 at ₤27")
+  tab.click("Sell every lot")
+  expect tab.texts(css(".from-rack b")) == List.filled(99, "3 of 3")
 }
 
 test "random play never breaks the page, early on or around a handover" {

@@ -3,7 +3,7 @@ import ./batches { Batch }
 import ./books { Lire, Sale }
 import ./calendar { Year }
 import ./rack_spec { bottles_in, given_by, given_of, is_traded, racked_of, sold_of }
-import ./season { Plan }
+import ./season { Bottles, Plan }
 
 // The rack begins as one bay, and more can be added.
 pub const bay_places = 60
@@ -36,6 +36,11 @@ pub fn Rack.bottles_of(self, batch: Batch) -> Size {
 }
 
 pub fn Rack.free_places(self) -> Size { @room - @bottles() }
+
+// The same plan, but selling every bottle that's in the rack.
+pub fn Rack.selling_all(self, plan: Plan) -> Plan {
+  Plan { ..plan, from_rack: Map.of(@lots, lot => (lot.batch.year, Bottles(lot.bottles))) }
+}
 
 pub fn Rack.can_grow(self) -> Bool { @room + bay_places <= most_places }
 

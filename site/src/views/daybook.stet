@@ -120,6 +120,14 @@ view FromRack() {
 
   <fieldset class="from-rack">
     <legend>"Sell from the rack, this year only"</legend>
+    <div class="every-lot">
+      <button class="small" on.click={game.revise(game.house.rack.selling_all(game.plan))}>
+        "Sell every lot"
+      </button>
+      <button class="small" on.click={game.revise(Plan { ..game.plan, from_rack: Map() })}>
+        "Sell none"
+      </button>
+    </div>
     <div class="lots">
       for lot in game.house.rack.lots key lot.batch.year {
         (year, seal, sold) = (lot.batch.year, lot.batch.tasting.seal(), lot.sold_by(game.plan))

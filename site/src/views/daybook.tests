@@ -182,3 +182,27 @@ test "Work on stops at a full rack, and at new prices for a racked bottle" {
   later.type(lay_down, "1")
   expect later.is_disabled("Work on")
 }
+
+test "one press plans to sell every lot, and another to sell none" {
+  tab = games.open_after(games.laying(List.filled(18, 3)))
+  expect tab.texts(css(".total dd")) == ["₤5,672"]
+  tab.click("Sell every lot")
+  expect tab.texts(css(".from-rack b")) == List.filled(18, "3 of 3")
+  expect tab.texts(css(".total dd")) == ["₤6,914"] and tab.value(lay_down) == "3"
+  tab.click("Sell none")
+  expect tab.texts(css(".total dd")) == ["₤5,672"] and tab.value(lay_down) == "3"
+}
+
+test "selling every lot or none leaves the rest of the plan alone, and is for this year only" {
+  tab = games.open_after(games.laying([20, 7]))
+  tab.type("Tap a younger cask", "Also tap the 60 L oak (Pickling)")
+  tab.type("Must for the top cask", "2")
+  tab.type(from_lot(1901), "5")
+  tab.click("Sell none")
+  expect tab.texts(css(".slider b")) == ["45", "20", "2.0 L", "0 of 20", "0 of 7", "7"]
+  tab.type(from_lot(1901), "5")
+  tab.click("Sell every lot")
+  expect tab.texts(css(".slider b")) == ["45", "20", "2.0 L", "20 of 20", "7 of 7", "7"]
+  tab.click("Work the year")
+  expect tab.texts(css(".from-rack b")) == ["0 of 7"]
+}
