@@ -6,7 +6,7 @@ import ./calendar { Year }
 import ./cask { Liters, gave, ml_in, ml_per_liter, over_tap }
 import ./cellar { Cellar, has_same_account, is_replaced }
 import ./family { Keeper }
-import ./grading { Tenths }
+import ./grading { Tasting, Tenths, is_tasting_of }
 import ./grapes { Weather }
 import ./hopes { Order, Wish }
 import ./legacy { Legacy }
@@ -77,6 +77,10 @@ spec fn unbooked(house: House, harvest: Harvest) -> Int {
   house.stock.cellar.bottled.ml_of(harvest) - house.entries.sum(entry => bottled_of(entry, harvest))
 }
 
+spec fn held_of(house: House, harvest: Harvest) -> Int {
+  house.stock.cellar.casks.sum(it => it.contents.ml_of(harvest))
+}
+
 spec fn earned(house: House) -> Int { house.entries.sum(balance_of) }
 
 spec fn bottled_of(entry: Entry, harvest: Harvest) -> Int {
@@ -131,6 +135,17 @@ pub fn House.play(edit self, move: Move) -> Bool {
     is_replaced(old @stock.cellar, at, wood, liters, @stock.cellar)
       and @purse == old @purse - cask_price(wood, liters)
       and (@keeper, @stage, @habit) == old (@keeper, @stage, @habit)
+  }
+
+  // A replacement spills nothing, and spoils nothing: the new cask tastes as the old one did.
+  claim if result and move is :replace_cask(at, wood, liters) {
+    (every harvest: Harvest { held_of(self, harvest) == held_of(old self, harvest) })
+      and any added in @stock.cellar.casks {
+        added.wood == wood and added.liters == liters and every tasting: Tasting {
+          is_tasting_of(tasting, added.contents, @stock.stars)
+            == is_tasting_of(tasting, old @stock.cellar.casks[at].contents, old @stock.stars)
+        }
+      }
   }
 
   // Room is 60 places for 600 lire, up to 300, for any keeper at work who has the money.
