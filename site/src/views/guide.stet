@@ -54,9 +54,9 @@ view Rules() {
     </Rule>
     <Rule title="Advice">
       "The household costs more with each heir, so the founder's four casks won't do forever. Buy "
-      "casks early, in woods that you lack, and replace those whose wood you have twice. After hail, "
-      "buy less must. Fill a large order from a younger cask, if that one is good enough. The long "
-      "view's purse counts on fair weather, and leaves out any casks, room or wishes that you'll buy."
+      "casks early, in woods that you lack. After hail, buy less must. Fill a large order from a "
+      "younger cask, if that one is good enough. The long view's purse counts on fair weather, and "
+      "leaves out any casks, room or wishes that you'll buy."
     </Rule>
   </div>
 }
