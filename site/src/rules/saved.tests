@@ -13,11 +13,13 @@ import ./woods { Wood }
 
 const century: Str = embed "saves/century.json"
 const racked: Str = embed "saves/racked.json"
+const replaced: Str = embed "saves/replaced.json"
 const ruined: Str = embed "saves/ruined.json"
 const unfinished: Str = embed "saves/unfinished.json"
 
 const century_record: Str = embed "saves/century.txt"
 const racked_record: Str = embed "saves/racked.txt"
+const replaced_record: Str = embed "saves/replaced.txt"
 const ruined_record: Str = embed "saves/ruined.txt"
 const unfinished_record: Str = embed "saves/unfinished.txt"
 
@@ -76,6 +78,13 @@ test "a fixed save that uses the rack loads as the house that it always has" {
   found = describe(house) + describe_rack(house)
   for i, line in racked_record.lines() { expect found.get(i) == line }
   expect found.size == racked_record.lines().size and refused == 0
+}
+
+test "a fixed save that replaces casks loads as the house that it always has" {
+  Replay { house, refused } = json.decode<Saved>(replaced).replay()
+  found = describe(house) + describe_rack(house)
+  for i, line in replaced_record.lines() { expect found.get(i) == line }
+  expect found.size == replaced_record.lines().size and refused == 0
 }
 
 test "the fixed saves have no refused move, and use every wood, size, grape, seal and hope" {
