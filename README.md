@@ -84,7 +84,8 @@ Three things must always hold:
 - **A crash or a reload can lose a little.** Stet's guide says that a browser which is killed can
   lose a minute of saves. A plan that hasn't been worked isn't saved at all.
 - **A build from before the rack can't load a game that has used it.** It would sell the bottles that
-  were laid down, and can't read a save that has added room.
+  were laid down, and can't read a save that has added room. Nor can a build from before
+  replacements read a save that has one.
 
 ## Where the brief was silent
 
@@ -123,7 +124,8 @@ These hold for every call that returns.
   column, and leaves the other columns and the other casks alone.
 - **No cask exceeds its capacity.** A top-up stops only when the cask is full, or when the one above
   has nothing over its tap.
-- **No work in the cellar empties a cask,** and only evaporation takes one below a quarter full.
+- **No chore empties a cask,** and only evaporation takes one below a quarter full. A replacement
+  isn't a chore, and a large new cask can begin below its tap.
 - **A year bottles first, tops up every cask from the foot upward, adds the must, and rests each cask
   exactly once.** It draws the bottles that the plan asks for, or else the whole ones over the tap.
   Each batch is a fair sample of its cask as the year began, and each cask ends at the level that
@@ -142,8 +144,14 @@ These hold for every call that returns.
   end the year just as they would if the plan left the rack alone.
 - **Room is 60 places for ₤600, up to 300,** for just those keepers who are at work and have the
   money. No other move changes the room, and only work moves a bottle in or out.
-- **A new cask takes its place by size,** comes in one of the cooper's sizes, and holds just what the
+- **An extra cask takes its place by size,** comes in one of the cooper's sizes, and holds just what the
   cask above it could spare. The other casks and the account are unchanged. A ninth is refused.
+- **A replacement has the old cask's very vinegar,** with the same harvests, years in wood and score.
+  It stands as near the old step as the order of sizes allows. The other casks keep their contents
+  and their order, and the account is unchanged.
+- **A replacement costs exactly its price,** takes no time, and leaves the rack and the books alone.
+  It's allowed just when the keeper is at work and has the money, and the new cask is in one of the
+  cooper's sizes and holds the vinegar.
 - **The heir gets the very cellar and purse that the parent was judged on,** and the rack as it was
   left. A refused move changes nothing, a keeper at work is never refused a year, and no cask or wish
   is bought on credit.
@@ -155,12 +163,13 @@ These hold for every call that returns.
 - They take the tables as given: each wood's loss and strength, the seals, the cooper's sizes, every
   price, and the weather with the stars that it gives.
 - They add up a year's page, but don't say which orders it fills, or what the household and the
-  interest cost. Nor do they say that a cask or a wish which can be afforded is allowed, or when a
-  keeper's time ends.
+  interest cost. Nor do they say that an extra cask or a wish which can be afforded is allowed, or
+  when a keeper's time ends.
 - Of **Work on**, they cover each year, and the totals of its bottles and money. How many years it
   works, and that it does nothing more than repeat the plan's routine, is only tested.
 - They count the rack's bottles by batch. That each year has one lot, and that the lots stand in
-  order, is only tested. So is the number of bottles that a farewell counts as sold.
+  order, is only tested. So are the bottles that a farewell counts as sold, the score that it says
+  the keeper found, and the buttons that sell every lot or none.
 - They allow a share to be rounded either way. So they show that the animation does the year's chores
   in order, but only a test shows that it matches the year to the milliliter.
 - They end at the books. The shelf, the ledger and all else that's drawn or saved is only tested.
@@ -180,13 +189,14 @@ laurels. saves/every_laurel.json wins all 25 in the first game's weather. In oth
 not be possible.
 
 Generated games also compare the rack with a plain pile of single bottles, and an order's offer with
-adding one bottle at a time until the order is filled.
+adding one bottle at a time until the order is filled. They compare a replacement with moving the new
+cask one step at a time. The cooper's words, warning and forecast are tested on the page.
 
-**A saved game goes on loading as the same house.** site/src/rules/saves/ has four fixed saves, each
+**A saved game goes on loading as the same house.** site/src/rules/saves/ has five fixed saves, each
 beside a record of its house: every year's books, and every cask's harvests and woods. Three are from
 before the rack, and between them use every wood, size, vineyard, seal, order and wish. The fourth
-uses the rack. If one fails, people's games have changed too, so mend the rules and don't record it
-again.
+uses the rack, and the fifth replaces casks. If one fails, people's games have changed too, so mend
+the rules and don't record it again.
 
 **Heavy selling lasts for about twenty years,** and only a trace is left after thirty. These are the
 points that the oldest cask is behind, after selling 100 bottles a year in place of 45:
