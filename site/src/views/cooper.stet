@@ -2,11 +2,11 @@
 import icons { Icon }
 import widgets/dialog
 import ../game
+import ../rules/books { Lire }
 import ../rules/cask { Cask, Liters, ml_per_liter }
 import ../rules/cellar { Cellar }
 import ../rules/forecast
 import ../rules/grading
-import ../rules/books { Lire }
 import ../rules/house { Move, cask_price, most_casks }
 import ../rules/season { Plan, Stock }
 import ../rules/woods { Wood }
