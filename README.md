@@ -112,72 +112,90 @@ Three things must always hold:
 
 ## What's proved
 
-These hold for every call that returns.
+The proofs are about the game's rules, and not about what's on the screen. A *move* is working,
+buying or replacing a cask, adding room, paying for a wish or taking the keys. The *books* are the
+game's own record of each year's batches, sales and costs.
+
+**The vinegar**
 
 - **A transfer takes each harvest in proportion,** to within less than a milliliter, and the shares
   add up to exactly what was taken. That covers bottling, topping up and evaporation.
-- **Years in wood travel with the vinegar.** A draw takes them in proportion, to within one
-  milliliter's year, and neither a draw nor a mix makes or loses any. A year in a cask adds one year,
-  in that cask's wood alone.
+- **Years in wood travel with the vinegar,** in proportion but for rounding, and no transfer makes or
+  loses any. A year in a cask adds one year, in that cask's wood alone.
 - **Every milliliter is accounted for.** For each harvest, what was bought equals what's in the
-  casks, plus what was bottled, plus what evaporated. Each chore enters what it moved in its own
-  column, and leaves the other columns and the other casks alone.
+  casks, plus what was bottled, plus what evaporated. Each amount is counted under the right heading,
+  and buying or replacing a cask changes none of those totals.
 - **No cask exceeds its capacity.** A top-up stops only when the cask is full, or when the one above
   has nothing over its tap.
-- **No chore empties a cask,** and only evaporation takes one below a quarter full. A replacement
-  isn't a chore, and a large new cask can begin below its tap.
-- **A year bottles first, tops up every cask from the foot upward, adds the must, and rests each cask
-  exactly once.** It draws the bottles that the plan asks for, or else the whole ones over the tap.
-  Each batch is a fair sample of its cask as the year began, and each cask ends at the level that
-  the plan calls for, to the milliliter.
-- **The batches that are graded and booked are the very vinegar that left the casks.**
-  Whatever the move, the books gain exactly what's bottled, and their earlier pages never change.
+- **A year's work never empties a cask,** and only evaporation takes one below a quarter full. A new
+  cask can begin with less.
+
+**A year's work**
+
+- **It goes in order:** bottling, topping up every cask from the foot upward, adding the must, and one
+  year's evaporation. Each cask ends at the level that the plan calls for, to the milliliter.
+- **It draws the bottles that the plan asks for,** or else as many whole ones as are over the tap.
+  Each batch is a fair sample of its cask as the year began.
+- **The books record the very vinegar that was bottled,** and no move changes an earlier year in them.
 - **Each batch is graded by its own contents.** Its age, stars and points are those that "How to play"
   describes. No score is under 0 or over 100, and no blend passes for older than its oldest harvest.
-- **Each bottle that's sold earns that year's price for the best seal that its score reaches.** The
-  grapes that are paid for are the must that went in, and a year changes the purse by just what its
-  page shows.
-- **Every bottle drawn since 1901 is in the rack or in exactly one sale,** with the contents and the
+- **The money adds up.** Each bottle that's sold earns that year's price for the best seal that its
+  score reaches. Grapes are charged for just the must that went in. The purse changes by exactly the
+  income and costs in that year's books.
+
+**The rack**
+
+- **Every bottle drawn since 1901 is in the rack or was sold exactly once,** with the contents and the
   grade that it was bottled with. The rack never holds more than its room.
 - **A year sells from each lot what the plan asks, or else all that it has.** It then lays down as
-  many of the oldest cask's bottles as are asked for, drawn and fit, and sells the rest. The casks
-  end the year just as they would if the plan left the rack alone.
-- **Room is 60 places for ₤600, up to 300,** for just those keepers who are at work and have the
-  money. No other move changes the room, and only work moves a bottle in or out.
-- **An extra cask takes its place by size,** comes in one of the cooper's sizes, and holds just what the
-  cask above it could spare. The other casks and the account are unchanged. A ninth is refused.
-- **A replacement has the old cask's very vinegar,** with the same harvests, years in wood and score.
+  many of the oldest cask's bottles as are asked for, drawn and fit, and sells the rest. None of this
+  changes a cask, and no other move takes a bottle in or out.
+- **Room is 60 places for ₤600, up to 300.** It's allowed just when the keeper is at work and has the
+  money, and no other move changes it.
+
+**The cooper**
+
+- **An extra cask costs its price, and takes its place by size.** It's filled from the cask above, as
+  far as that can spare, or starts empty at the top. No other cask changes. A ninth is refused, and so
+  is a size that the cooper doesn't make.
+- **A replacement has all the old cask's vinegar,** with the same harvests, years in wood and score.
   It stands as near the old step as the order of sizes allows. The other casks keep their contents
-  and their order, and the account is unchanged.
-- **A replacement costs exactly its price,** takes no time, and leaves the rack and the books alone.
-  It's allowed just when the keeper is at work and has the money, and the new cask is in one of the
-  cooper's sizes and holds the vinegar.
+  and their order.
+- **A replacement costs exactly its price,** and leaves the rack alone. It's allowed just when the
+  keeper is at work and has the money, and the new cask is in one of the cooper's sizes and holds the
+  vinegar.
+
+**The family**
+
 - **The heir gets the very cellar and purse that the parent was judged on,** and the rack as it was
-  left. A refused move changes nothing, a keeper at work is never refused a year, and no cask or wish
-  is bought on credit.
-- **Only work makes time pass or writes in the books.** A wish that's paid for is recorded, and keys
-  that are on offer can always be taken, by the next in line.
+  left. Once the keys are offered, the next in line can take them.
+- **Only work makes time pass or writes in the books,** and a keeper at work is never refused a year.
+- **No cask or wish is bought on credit.** A wish costs its price, and is recorded.
+- **A refused move changes nothing.**
 
 ### Where the proofs stop
 
-- They take the tables as given: each wood's loss and strength, the seals, the cooper's sizes, every
-  price, and the weather with the stars that it gives.
-- They add up a year's page, but don't say which orders it fills, or what the household and the
-  interest cost. Nor do they say that an extra cask or a wish which can be afforded is allowed, or
-  when a keeper's time ends.
-- Of **Work on**, they cover each year, and the totals of its bottles and money. How many years it
-  works, and that it does nothing more than repeat the plan's routine, is only tested.
-- They count the rack's bottles by batch. That each year has one lot, and that the lots stand in
-  order, is only tested. So are the bottles that a farewell counts as sold, the score that it says
-  the keeper found, and the buttons that sell every lot or none.
-- They allow a share to be rounded either way. So they show that the animation does the year's chores
-  in order, but only a test shows that it matches the year to the milliliter.
-- They end at the books. The shelf, the ledger and all else that's drawn or saved is only tested.
+They take these as given: each wood's loss and strength, the seals, the cooper's sizes, every price
+and the years in which it applies, and the weather with the stars that it gives.
 
-Two things are checked at run time wherever they aren't proved: that a chore names a cask that
-exists, and that a draw asks for no more than there is. A save's numbers are checked against their
-ranges as it's read. That nothing panics is only tested. The compiler checks that only `game.save`
-writes to storage, but that it spares another tab's moves is only tested.
+These are only tested:
+
+- **The page.** That means every figure and picture on it, the reckoning and the forecasts among
+  them, and that each control makes the move or the plan that you chose. The animation is proved to go
+  in the year's order, but not to match it to the milliliter.
+- **Saving, loading and Undo.** The compiler checks that only `game.save` writes to storage, but not
+  that it spares another tab's moves.
+- **Which orders a year fills,** and what the household and the interest cost.
+- **How a keeper's time ends:** when it does, the laurels, the keeper's name, and the farewell's
+  figures for the bottles sold and the score found. REVIEWS.md has a case in which the last is wrong.
+- **That an extra cask or a wish is allowed** when the keeper can afford it.
+- **Which parts of a plan carry over,** how many years **Work on** works, and that it does nothing
+  but work them. Each of those years is covered by the proofs.
+- **That each year has one lot,** and that the lots stand in order.
+- **That no move stops with an internal error** (a panic). The proofs cover only moves that finish.
+
+Where it isn't proved, the game checks as it runs that a cask which is named exists, and that a draw
+asks for no more than there is. A save's numbers are checked against their ranges as it's read.
 
 ## What's only tested
 
