@@ -61,3 +61,59 @@ that hadn't been stripped, buying a 10 L cask in 1921 left the score right.
 README.md's gap between a batch's seal and its cask's did little harm. In the model it came up once in
 9,720 years of steady plans, in the player's favor. The owner has already settled the limits on
 rounding, heavy selling and unworked plans.
+
+## 2027-01-08, a second review, at 3cf3b82
+
+One small bug, which takes a save that was damaged from outside. Nothing new went wrong in ordinary
+play. The code is the same as in the review above, so that one's bug is still open.
+
+### What was tried
+
+All of it was on the built page, in Chromium.
+
+- The ticket's seven cases, by their main figures.
+- 18 random games, with some 900 years, checking that the page agrees with itself: sliders with their
+  readings, the reckoning with the plan and the picture, and the plan before a year with the plan after
+  its Undo. In some 670 tastings, the harvests, shares, age, points and bottles sold all added up.
+  Nine offers from the rack filled their orders, and 37 presses of **Work on** matched single years.
+- Batches of one bottle, in 104 cellars. None scored more than 0.3 off its cask, as README.md says.
+- Playing on while storage is full or blocked, and then with room again, which saves every move.
+  Leaving the page and coming Back, also after another tab's move. Changing a letter in each word of
+  a save, and saves with odd seeds, taps and lots.
+- Sorting and paging the ledger, following a harvest through Undo, holding Enter on a question, double
+  clicks that land behind the cooper, touch, windows from 320 to 1,920 pixels wide, and a slow processor.
+
+### Bugs
+
+**1. A save with a damaged field name can load as another house, with no notice.**
+
+Input: put this under `vinegar-stairs`, and reload. It gives 1906, with ₤1,838 and 25 bottles racked.
+
+    {"seed":4,"moves":[{"work":[{"bottles":45,"grapes":"hillside","lay_down":5},5]}]}
+
+Then change `moves` to `movez`, or `lay_down` to `lay_dowz`, and reload.
+
+Right answer: README.md says that a damaged save "can't be read at all", that the page says so, and
+that its text is kept under `vinegar-stairs.unread`. With `bottlez`, that's what happens.
+
+The page gave no notice for either. With `movez` it showed a new game in 1901. With `lay_dowz` it
+showed 1906 with ₤2,338 and an empty rack. Damage to `seed`, `most_must`, `tap` or `from_rack` goes
+unreported too. The next move overwrites the save. In the two cases above, the old text was then under
+`vinegar-stairs.replaced`, which README.md doesn't mention. No way was found to cause this by playing.
+
+### For the owner to decide
+
+- **A smaller cask can buy the cellar's laurel for a stripped cellar.** In 1901, buy a 15 L cherry and
+  set the draw to 35. Work each year to 1921, with the must at 0 from 1917. The cellar is 68% full, and
+  Elvira misses the laurel. But if she replaces the 60 L oak with a 40 L chestnut in 1920, for ₤300,
+  it's 78% full, and she earns it without adding a drop. She leaves ₤4,412, against ₤3,656 if she had
+  bought the must. legacy.stet says that the 75% is there to deny the laurel to a stripped cellar.
+- **On a touch screen, scrolling can change the plan.** A swipe upward that began on the draw's slider
+  scrolled the page, and also took the draw from 45 to 77, which carries over to later years. Scrolling
+  the list of lots, which is full of sliders, planned to sell 2 of the lot of 1903. A bare slider in
+  Chromium does the same. This was emulated touch, and not a real phone.
+- **In a short window, the plan's buttons can stay below the edge.** At 1366 by 650, load
+  saves/unfinished.json and tap a younger cask. The plan stays put as the page scrolls, with the words
+  **Work the year** out of sight, and the button isn't whole until 1,100 of the 1,426 pixels are scrolled.
+- **"Buy a cask" stays open when another tab begins a new game,** and then offers its cask to the new
+  house. README.md says that the other tabs withdraw any open question.
