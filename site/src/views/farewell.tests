@@ -112,3 +112,22 @@ test "a full rack doesn't stay the bank's hand" {
   expect tab.is_visible("The bank sells the house") and tab.texts(css(".year")) == ["1907"]
   expect tab.has_text(css(".paper"), "₤1,800. 60 bottles were left in the rack.")
 }
+
+test "an heir who buys an empty cask for the foot of the stairs still found what the parent left" {
+  var moves = games.stripping(1921) + [:take_keys, :buy_cask(:chestnut, 10)]
+  is_replacing = each(false, true)
+  if is_replacing { moves.push(:replace_cask(1, :chestnut, 40)) }
+  moves += List.filled(20, Move.work(Plan { bottles: 100, grapes: :plain }, 1))
+
+  tab = games.open_after(moves)
+  tab.click("The family")
+  expect tab.texts(css(".chronicle .deeds"))[0].contains("left it at 56.7")
+  for place in [".paper", ".chronicle"] {
+    deeds = tab.texts(css("{place} .deeds")).last() else ""
+    expect deeds.contains(
+      "found the oldest cask at 56.7 points, sold 1,035 bottles, and left it at 41.1"
+    )
+    expect deeds.contains(if is_replacing { "a debt of ₤216." } else { "₤84 in the purse." })
+    expect tab.texts(css("{place} h3")).last() == "Tullio the Thirsty"
+  }
+}

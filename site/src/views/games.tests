@@ -28,6 +28,14 @@ pub fn laying(counts: [Bottles]) -> List<Move> {
   counts.map(lay_down => Move.work(Plan { ..season.founders_plan, lay_down }, 1))
 }
 
+// Elvira keeps to the founder's plan until 1912, and then draws 100 a year and buys no must.
+pub fn stripping(until: Year) -> List<Move> {
+  List.filled(11, Move.work(season.founders_plan, 1))
+    + List.filled(until - 1912, Move.work(stripping_plan, 1))
+}
+
+pub const stripping_plan = Plan { ..season.founders_plan, bottles: 100, most_must: 0 }
+
 pub fn selling(lot: Year, bottles: Bottles) -> Move {
   :work(season.founders_plan.selling(lot, bottles), 1)
 }
