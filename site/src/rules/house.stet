@@ -71,6 +71,11 @@ pub type House {
       and left.racked == bottles_in(@rack.lots)
       and left.purse == @purse
   }
+  // Each heir is said to have found the oldest cask at the score that the parent is said to have
+  // left.
+  claim every heir in 1..@legacies.size {
+    @legacies[heir].score_found == @legacies[heir - 1].score_left()
+  }
 
 // What has been bottled but is in no batch, as the founder's bottles aren't.
 spec fn unbooked(house: House, harvest: Harvest) -> Int {

@@ -232,3 +232,28 @@ test "a replacement agrees with a plain model" (start: StartYear, steps: List<St
     }
   }
 }
+
+type CoopersJob = buy(Wood, SizeNumber) | replace(Place, Wood, SizeNumber)
+
+// Each keeper has the cooper in on the first day, and ends with ten years of any plan.
+test "each keeper found the oldest cask as it was on the day of the keys, whatever came next" (
+  keepers: List<(List<CoopersJob>, Plan)>,
+) {
+  var house = House { ..House(4), purse: 1_000_000 }
+  for (jobs, late_plan) in keepers {
+    found = house.stock.taste_oldest().score()
+    for job in jobs {
+      _ = house.play(match job {
+        :buy(wood, number) => :buy_cask(wood, cask.sizes[number])
+        :replace(at, wood, number) => :replace_cask(at, wood, cask.sizes[number])
+      })
+    }
+
+    for year in 0..20 {
+      expect house.play(:work(if year < 10 { usual } else { late_plan }, 1))
+    }
+
+    expect house.legacies.last()?.score_found == found
+    if not house.play(:take_keys) { return }
+  }
+}
