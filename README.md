@@ -19,6 +19,9 @@ can earn five laurels: two for buyers' orders, two for the family's wishes, and 
 that's left to the heir. The first four tempt you to sell, and the last asks you not to. Too much
 debt loses the house.
 
+A farewell says that the keeper found the oldest cask at just the score that the parent left, or for
+Elvira the one that the game began with, whatever was bought or replaced since.
+
 The game is saved in the browser. Undo goes back as far as the day that the keeper took the keys.
 Tabs share one game. If one of them changes it, the others withdraw any open question or tasting,
 and a choice that's made in a tab which has fallen behind is dropped, even a new game.
@@ -36,14 +39,14 @@ and a choice that's made in a tab which has fallen behind is dropped, even a new
 - **The cooper** first says where it will stand, and draws the forecast with and without it. He warns
   if another cask will become the oldest, whether that's the one above or the new one itself.
 - **The plan** is kept, but for its tap of a younger cask. Undo takes the replacement back.
-- **A farewell** gives the oldest cask's score as the keeper found it, before any replacement.
 
 Three things must always hold:
 
 - Just after a replacement, the vinegar that was poured across has the harvests, years in wood and
   score that it had before.
 - Replacing a cask costs exactly its price, takes no time, and leaves the rack and the shelf alone.
-- Every earlier save loads as the same house.
+- Every earlier save loads as the same house, but for a corrected score found and the name that
+  follows from it.
 
 ## The rack
 
@@ -169,6 +172,7 @@ game's own record of each year's batches, sales and costs.
 
 - **The heir gets the very cellar and purse that the parent was judged on,** and the rack as it was
   left. Once the keys are offered, the next in line can take them.
+- **Each heir is recorded as finding the oldest cask at the score that the parent left.**
 - **Only work makes time pass or writes in the books,** and a keeper at work is never refused a year.
 - **No cask or wish is bought on credit.** A wish costs its price, and is recorded.
 - **A refused move changes nothing.**
@@ -186,8 +190,8 @@ These are only tested:
 - **Saving, loading and Undo.** The compiler checks that only `game.save` writes to storage, but not
   that it spares another tab's moves.
 - **Which orders a year fills,** and what the household and the interest cost.
-- **How a keeper's time ends:** when it does, the laurels, the keeper's name, and the farewell's
-  figures for the bottles sold and the score found. REVIEWS.md has a case in which the last is wrong.
+- **How a keeper's time ends:** when it does, the laurels, the keeper's name, the farewell's count of
+  bottles sold, and the score that Elvira found.
 - **That an extra cask or a wish is allowed** when the keeper can afford it.
 - **Which parts of a plan carry over,** how many years **Work on** works, and that it does nothing
   but work them. Each of those years is covered by the proofs.

@@ -21,6 +21,7 @@ import ./year_spec { bottled_from, is_year }
 pub const most_casks = 8
 
 const first_purse = 600
+const first_score: Tenths = season.inherited_stock().taste_oldest().score()
 
 // Between two keepers, the house is `handing_over` until the heir takes the keys.
 pub type Stage = working | handing_over | finished | ruined
@@ -50,8 +51,6 @@ pub type House {
   pub readonly entries: List<Entry> = [],
   pub readonly granted: List<Wish> = [],
   pub readonly legacies: List<Legacy> = [],
-  // The oldest cask's score, if this keeper replaced a cask before the books had recorded it.
-  score_found: Tenths? = none,
 }
   // Whatever is done, the batches in the books gain exactly what is bottled, harvest by harvest.
   claim every method {
@@ -270,10 +269,6 @@ fn House.buy_cask(edit self, wood: Wood, liters: Liters) {
 fn House.replace_cask(edit self, at: Size, wood: Wood, liters: Liters) {
   proved require @stage is :working and @stock.cellar.can_replace(at, liters)
 
-  if @year() == @keeper.first_year() and @score_found is none {
-    @score_found = @stock.taste_oldest().score()
-  }
-
   @purse -= cask_price(wood, liters)
   @stock.cellar.replace(at, wood, liters)
 }
@@ -442,7 +437,7 @@ fn House.legacy(self) -> Legacy {
   entries = @entries.filter(entry => @keeper.keeps(entry.year))
   Legacy {
     keeper: @keeper,
-    score_found: @score_found else entries[0].oldest.score(),
+    score_found: @legacies.last()?.score_left() else first_score,
     stock: @stock,
     purse: @purse,
     bottles: entries.sum(entry => entry.bottles_sold()),
@@ -461,5 +456,4 @@ pub fn House.laurels(self) -> Int {
 fn House.take_keys(edit self) {
   @keeper = @keeper.heir() else panic("the last keeper doesn't hand over")
   @stage = :working
-  @score_found = none
 }
