@@ -3,6 +3,7 @@ import json
 import test_tabs { BrowserTab, css, open_blank_tab }
 import ../rules/house { Move }
 import ../rules/saved { Saved }
+import ../rules/season { Plan, Tap }
 import ./games
 
 with test_tabs
@@ -44,4 +45,81 @@ test "scrolling the list of lots plans no sale" {
   tab = open_phone(games.laying(List.filled(10, 3)))
   expect swipe(tab, "Bottles to sell from the lot of 1903", 0.75, 0.0, -200.0) > 100.0
   expect tab.texts(css(".from-rack b")) == List.filled(10, "0 of 3")
+}
+
+const sliders: List<Text> = [
+  draw,
+  "Bottles from that cask, this year only",
+  "Must for the top cask",
+  "Bottles to sell from the lot of 1901",
+  "Bottles to lay down",
+]
+
+// A plan that has every kind of slider.
+fn open_whole_plan() -> BrowserTab {
+  tab = open_phone(games.laying([20]))
+  tab.type("Tap a younger cask", "Also tap the 60 L oak (Pickling)")
+  expect tab.count(css("input[type=range]")) == sliders.size
+  tab
+}
+
+fn knobs(tab: BrowserTab) -> List<Text> { sliders.map(slider => tab.value(slider)) }
+
+test "no swipe that scrolls changes the plan or a knob, wherever it starts and however it slants" {
+  set_time_limit(120s)
+  tab = open_whole_plan()
+  before = (knobs(tab), tab.texts(css(".paper")))
+  for slider in sliders {
+    for (share, right, down) in [
+      (0.1, 0.0, -90.0),
+      (0.45, -40.0, 90.0),
+      (0.9, -70.0, -90.0),
+      (0.6, 90.0, 90.0),
+    ] {
+      expect swipe(tab, slider, share, right, down) > 0.0
+      expect (knobs(tab), tab.texts(css(".paper"))) == before
+    }
+  }
+
+  tab.click("Work the year")
+  plan = Plan { ..season.founders_plan, lay_down: 20, tap: Tap { at: 0, bottles: 20 } }
+  expect games.saved_by(tab).moves.last() == Move.work(plan, 1)
+}
+
+type Way = drag | nudge | tap | mouse | keys
+
+test "every slider can still be moved in every other way, even just after a swipe" {
+  set_time_limit(120s)
+  tab = open_whole_plan()
+  way = each(Way.all)
+  for at, slider in sliders {
+    tab.type(slider, "2")
+    before = tab.texts(css(".slider b"))[at]
+    _ = swipe(tab, slider, 0.3, 0.0, -60.0)
+    (width, y) = (tab.bounding_box(slider).width, tab.bounding_box(slider).height / 2.0)
+    match way {
+      :drag => {
+        // The plan follows the finger while it's still down.
+        tab.finger_down(slider, 10.0, y)
+        tab.finger_move(slider, width - 1.0, y + 20.0)
+        expect tab.texts(css(".slider b"))[at] != before
+        tab.finger_up()
+      }
+      :nudge => _ = swipe(tab, slider, 0.99, 3.0, 0.0)
+      :tap => {
+        tab.finger_down(slider, width - 1.0, y)
+        tab.finger_up()
+      }
+      :mouse => {
+        tab.point_at(slider, 10.0, y)
+        tab.pointer_down()
+        tab.point_at(slider, width - 1.0, y)
+        tab.pointer_up()
+      }
+      :keys => tab.press_in(slider, "end")
+    }
+
+    expect tab.value(slider) == tab.attribute(slider, "max")
+    expect tab.texts(css(".slider b"))[at] != before
+  }
 }
