@@ -22,6 +22,9 @@ debt loses the house.
 A farewell says that the keeper found the oldest cask at just the score that the parent left, or for
 Elvira the one that the game began with, whatever was bought or replaced since.
 
+On a touch screen, a swipe that scrolls leaves the plan alone, even if it starts on a slider. A tap on
+a slider or a sideways drag moves it.
+
 The game is saved in the browser. Undo goes back as far as the day that the keeper took the keys.
 Tabs share one game. If one of them changes it, the others withdraw any open question or tasting,
 and a choice that's made in a tab which has fallen behind is dropped, even a new game.

@@ -1,7 +1,6 @@
 .slider { grid-template-columns: 1fr auto; align-items: baseline; gap: 0 8px; font-weight: 700 }
 .slider > span { grid-column: 1 }
 .slider b { grid-column: 2; font-size: 1.35rem; line-height: 1.2 }
-.slider input { grid-column: 1 / -1; width: 100%; margin: 0; --ring: var(--primary) }
 select { width: 100%; font-size: 0.95rem }
 
 legend { margin-bottom: 4px; padding: 0; font-weight: 700 }

@@ -8,6 +8,7 @@ import ../rules/season { Plan, Tap, bottles_in, to_the_brim }
 import ./choice { Choice }
 import ./reckoning { Reckoning }
 import ./seal { SealTag }
+import ./track { Track }
 import ./words
 
 pub view Daybook() {
@@ -137,13 +138,11 @@ view FromRack() {
             "at {words.lire(books.bottle_price(seal, game.house.year()))}"
           </span>
           <b>"{sold} of {lot.bottles}"</b>
-          <input
-            type="range"
-            aria-label="Bottles to sell from the lot of {year}"
-            min="0"
-            max={lot.bottles}
-            value={sold}
-            on.input={game.revise(game.plan.selling(year, value))}
+          <Track
+            label="Bottles to sell from the lot of {year}"
+            amount={sold}
+            most={lot.bottles}
+            on.slide={game.revise(game.plan.selling(year, value))}
           />
         </label>
       }
@@ -183,14 +182,7 @@ view Slider(label: Str, amount: Int, most: Int, reading: Str, on.slide: Int) {
   <label class="slider">
     <span>{label}</span>
     <b>{reading}</b>
-    <input
-      type="range"
-      aria-label={label}
-      min="0"
-      max={most}
-      value={amount}
-      on.input={on.slide(value)}
-    />
+    <Track label={label} amount={amount} most={most} on.slide={on.slide(value)}/>
   </label>
 }
 

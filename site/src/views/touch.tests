@@ -38,7 +38,7 @@ test "a swipe from the draw's slider only scrolls, and a drag along it raises th
   expect tab.texts(css(".total dd")) == ["₤952"]
 
   expect swipe(tab, draw, 0.44, 100.0, 0.0) == 0.0
-  expect tab.texts(css(".slider b"))[0] == "78" and tab.value(draw) == "78"
+  expect tab.texts(css(".slider b"))[0] == "77" and tab.value(draw) == "77"
 }
 
 test "scrolling the list of lots plans no sale" {
@@ -74,7 +74,7 @@ test "no swipe that scrolls changes the plan or a knob, wherever it starts and h
       (0.1, 0.0, -90.0),
       (0.45, -40.0, 90.0),
       (0.9, -70.0, -90.0),
-      (0.6, 90.0, 90.0),
+      (0.6, 88.0, 90.0),
     ] {
       expect swipe(tab, slider, share, right, down) > 0.0
       expect (knobs(tab), tab.texts(css(".paper"))) == before
@@ -84,6 +84,14 @@ test "no swipe that scrolls changes the plan or a knob, wherever it starts and h
   tab.click("Work the year")
   plan = Plan { ..season.founders_plan, lay_down: 20, tap: Tap { at: 0, bottles: 20 } }
   expect games.saved_by(tab).moves.last() == Move.work(plan, 1)
+}
+
+// Which of the two it does is up to the browser.
+test "a swipe at exactly 45 degrees either scrolls or moves the slider, and never both" {
+  tab = open_phone([])
+  has_scrolled = swipe(tab, draw, 0.6, 90.0, each(-90.0, 90.0)) > 0.0
+  reading = if has_scrolled { "45" } else { "91" }
+  expect tab.texts(css(".slider b"))[0] == reading and tab.value(draw) == reading
 }
 
 type Way = drag | nudge | tap | mouse | keys
