@@ -1,5 +1,6 @@
 import test_tabs { css, open_tab }
 import ./games
+import ../rules/house { Move }
 
 with test_tabs
 
@@ -205,4 +206,40 @@ test "selling every lot or none leaves the rest of the plan alone, and is for th
   expect tab.texts(css(".slider b")) == ["45", "20", "2.0 L", "20 of 20", "7 of 7", "7"]
   tab.click("Work the year")
   expect tab.texts(css(".from-rack b")) == ["0 of 7"]
+}
+
+test "a draw that an empty cask can't meet can be changed, and changed back" {
+  tab = games.open_after(games.stripping(1921) + [:take_keys])
+  expect tab.texts(css(".slider b"))[0] == "0 of 100"
+  tab.type(draw, "40")
+  expect tab.texts(css(".slider b"))[0] == "0 of 40"
+  expect tab.has_text(css(".outlook"), "scores 56.6 in 1961")
+  expect tab.has_text(css(".prospects"), "the bank sells the house after the work of 1936.")
+
+  tab.type(draw, "100")
+  expect tab.has_text(css(".outlook"), "scores 39.2 in 1961")
+  expect tab.has_text(css(".prospects"), "a debt of ₤2,211 in 1941.")
+
+  tab.type(draw, "40")
+  tab.click("Work the year")
+  expect tab.texts(css(".purse")) == ["₤6,805"] and tab.texts(css(".slider b"))[0] == "0 of 40"
+}
+
+test "a draw can be set above or below what the cask can spare" {
+  tab = games.open_after(games.stripping(1919))
+  expect tab.texts(css(".slider b"))[0] == "30 of 100"
+  for (wanted, reading) in [("60", "30 of 60"), ("20", "20"), ("100", "30 of 100")] {
+    tab.type(draw, wanted)
+    expect tab.texts(css(".slider b"))[0] == reading
+  }
+}
+
+test "the bottles to lay down can be changed while none are drawn" {
+  last_year = Move.work(Plan { ..games.stripping_plan, lay_down: 20 }, 1)
+  tab = games.open_after(games.stripping(1920) + [last_year, :take_keys])
+  expect tab.texts(css(".slider b")).last() == "0 of 20"
+  for wanted in ["5", "20"] {
+    tab.type(lay_down, wanted)
+    expect tab.texts(css(".slider b")).last() == "0 of {wanted}"
+  }
 }
