@@ -1,4 +1,5 @@
-import test_tabs { css, open_tab }
+import random
+import test_tabs { BrowserTab, css, open_tab }
 import ./games
 import ../rules/house { Move }
 
@@ -242,4 +243,50 @@ test "the bottles to lay down can be changed while none are drawn" {
     tab.type(lay_down, wanted)
     expect tab.texts(css(".slider b")).last() == "0 of {wanted}"
   }
+}
+
+// What a reading such as "30 of 100" says is given this year, and what's asked for.
+fn given_and_asked(tab: BrowserTab, at: Size) -> (Int, Int) {
+  numbers = tab.texts(css(".slider b"))[at].words().list().filter_map(word => word.to_int())
+  (numbers[0], numbers[numbers.size - 1])
+}
+
+test "whatever left the plan short, its sliders go anywhere up to what was asked, and back" {
+  set_time_limit(120s)
+  seed = each(0..games.drawn_games)
+  var rng = random.new(seed)
+  usual = Plan { ..games.stripping_plan, bottles: 80 + rng.below(21), lay_down: 1 + rng.below(6) }
+  tab = games.open_after(games.stripping(1912 + seed % 7) + [:work(usual, 1)])
+
+  // A small cask at the foot can't meet a draw that was set this year either.
+  tab.type(draw, tab.attribute(draw, "max") else "")
+  tab.type(lay_down, tab.attribute(lay_down, "max") else "")
+  tab.click("Buy a cask")
+  tab.click(css("input[value='10']"))
+  tab.click("Buy for ₤270")
+
+  for (slider, at) in [(lay_down, 3), (draw, 0)] {
+    (given, asked) = given_and_asked(tab, at)
+    expect given < asked
+    for wanted in [0, asked, rng.below(asked), asked, rng.below(asked)] {
+      tab.type(slider, "{wanted}")
+      expect given_and_asked(tab, at) == (min(wanted, given), wanted)
+      expect tab.value(slider) == "{wanted}"
+    }
+
+    // A move that takes no time doesn't shorten the slider.
+    tab.click("Add 60 places for ₤600")
+    tab.click("Undo")
+    tab.type(slider, "{asked}")
+    expect given_and_asked(tab, at) == (given, asked)
+  }
+}
+
+test "a draw that was given up is out of reach next year, but not once that year is undone" {
+  tab = games.open_after(games.stripping(1919))
+  tab.type(draw, "60")
+  tab.click("Work the year")
+  expect tab.attribute(draw, "max") == "60"
+  tab.click("Undo")
+  expect (tab.value(draw), tab.attribute(draw, "max")) == ("60", "100")
 }
