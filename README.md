@@ -98,7 +98,8 @@ Three things must always hold:
 - A cask's last quarter is under its tap. Only evaporation takes it lower, though a large new cask
   can begin with less.
 - If the oldest cask can't meet the draw, it gives what it can, and the page reads "19 of 100".
-  Later years go back to the whole draw.
+  Later years go back to the whole draw. For the rest of that year, the slider goes anywhere from 0
+  up to that draw, and always as far as last year's. So does the one for the bottles to lay down.
 - One younger cask may also be tapped each year, which is how a bottle can come from any cask.
 - A year's bottles from one cask are drawn as one batch, and are all alike. The batch is what's
   graded, so rounding can put its score a few tenths off its cask's, and now and then across a

@@ -31,10 +31,11 @@ view Draw() {
   live bottles = game.house.stock.oldest_draw(game.plan)
   live is_short = @bottles < game.plan.bottles
 
-  <Slider
+  <RoutineSlider
     label="Bottles from the oldest cask"
-    amount={@bottles}
-    most={@most}
+    asked={game.plan.bottles}
+    usual={game.house.habit.bottles}
+    available={@most}
     reading={if @is_short { "{@bottles} of {game.plan.bottles}" } else { "{@bottles}" }}
     on.slide={game.revise(Plan { ..game.plan, bottles: value })}
   />
@@ -155,10 +156,11 @@ view LayDown() {
   live asked = game.plan.lay_down
   live laid = game.outcome.entry.laid_down
 
-  <Slider
+  <RoutineSlider
     label="Bottles to lay down"
-    amount={min(@asked, @drawn)}
-    most={@drawn}
+    asked={@asked}
+    usual={game.house.habit.lay_down}
+    available={@drawn}
     reading={if @laid < @asked { "{@laid} of {@asked}" } else { "{@laid}" }}
     on.slide={game.revise(Plan { ..game.plan, lay_down: value })}
   />
@@ -176,6 +178,36 @@ view LayDown() {
 
 fn only(count: Int) -> Text {
   if count == 0 { "none" } else { "only {count}" }
+}
+
+// A number that carries over can be more than this year has available. Its slider then reaches that
+// far for the rest of the year, so that it can be moved down and back again.
+view RoutineSlider(
+  label: Str,
+  asked: Int,
+  usual: Int,
+  available: Int,
+  reading: Str,
+  on.slide: Int,
+) {
+  var most_unmet = 0
+
+  task forget {
+    restart on game.house.seed, game.house.year()
+
+    @most_unmet = 0
+  }
+
+  <Slider
+    label={label}
+    amount={asked}
+    most={max(max(available, asked), max(usual, @most_unmet))}
+    reading={reading}
+    on.slide={
+      if asked > available { @most_unmet = max(@most_unmet, asked) }
+      on.slide(value)
+    }
+  />
 }
 
 view Slider(label: Str, amount: Int, most: Int, reading: Str, on.slide: Int) {
