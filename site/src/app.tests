@@ -1,5 +1,5 @@
 import random
-import test_tabs { css, open_tab }
+import test_tabs { BoundingBox, css, open_tab }
 import ./rules/house { Move }
 import ./rules/players
 import ./views/games
@@ -123,4 +123,17 @@ test "the page counts the refused moves of every kind in a save, wherever they a
   notices = games.open_after(moves).texts(css(".page > .alert"))
   expect notices.size == min(count, 1)
   expect notices.all(notice => notice.contains("without {count} move"))
+}
+
+fn is_in_window(box: BoundingBox, height: Int) -> Bool {
+  box.y >= 0.0 and box.y + box.height <= F64(height)
+}
+
+test "in a short window, scrolling brings a tall plan's buttons into view" {
+  tab = open_tab("/")
+  tab.resize(1366, 650)
+  tab.type("Tap a younger cask", "Also tap the 60 L oak (Pickling)")
+  tab.scroll_by(css(".masthead"), 0.0, 150.0)
+  expect tab.bounding_boxes(css(".proceed button")).map(box => is_in_window(box, 650))
+    == [true, true]
 }
