@@ -137,3 +137,43 @@ test "in a short window, scrolling brings a tall plan's buttons into view" {
   expect tab.bounding_boxes(css(".proceed button")).map(box => is_in_window(box, 650))
     == [true, true]
 }
+
+type Paper = plain | tapped | lots | farewell
+
+test "in any window, a paper that fits stays in view, and a taller one scrolls to its buttons" {
+  set_time_limit(120s)
+  kind = each(Paper.all)
+  tab = match kind {
+    :plain | :tapped => open_tab("/")
+    :lots => games.open_after(games.laying(List.filled(10, 3)))
+    :farewell => games.open_in(1921)
+  }
+
+  if kind is :tapped | :lots {
+    tab.type("Tap a younger cask", "Also tap the 60 L oak (Pickling)")
+  }
+
+  for (width, height) in [(1366, 650), (1000, 320), (1920, 1200), (1280, 720), (1100, 500)] {
+    tab.resize(width, height)
+    tab.hover(css(".masthead h1"))
+    paper = tab.bounding_box(css(".paper"))
+    if paper.height <= F64(height) {
+      tab.scroll_by(css(".masthead h1"), 0.0, 200.0)
+      expect is_in_window(tab.bounding_box(css(".paper")), height)
+    } else {
+      tab.scroll_by(css(".masthead h1"), 0.0, (paper.y + paper.height - F64(height)).ceil())
+      buttons = tab.bounding_boxes(css(".proceed button, .paper > button"))
+      expect buttons.all(box => is_in_window(box, height))
+    }
+  }
+}
+
+test "a plan that outgrows the window partway down the page still shows its buttons" {
+  tab = open_tab("/")
+  tab.resize(1366, 650)
+  tab.scroll_by(css(".masthead"), 0.0, 300.0)
+  expect tab.bounding_box(css(".paper")).y == 10.0
+  tab.type("Tap a younger cask", "Also tap the 60 L oak (Pickling)")
+  tab.scroll_by(css(".reckoning"), 0.0, 51.0)
+  expect tab.bounding_boxes(css(".proceed button")).all(box => is_in_window(box, 650))
+}
