@@ -22,6 +22,9 @@ debt loses the house.
 A farewell says that the keeper found the oldest cask at just the score that the parent left, or for
 Elvira the one that the game began with, whatever was bought or replaced since.
 
+In a wide window, the plan stays in view beside the cellar. One that's taller than the window first
+scrolls far enough to show its buttons.
+
 On a touch screen, a swipe that scrolls leaves the plan alone, even if it starts on a slider. A tap on
 a slider or a sideways drag moves it.
 

@@ -39,21 +39,33 @@ body { font-variant-numeric: lining-nums }
 .seal-heirloom { --seal: #8553c2; --on-seal: #fff }
 
 .page { max-width: 1400px; margin-inline: auto; padding: 14px clamp(10px, 2vw, 24px) 56px }
-.desk, .cellar-side, .paper-side { display: grid; grid-template-columns: minmax(0, 1fr); gap: 10px }
+.desk, .cellar-side, .papers { display: grid; grid-template-columns: minmax(0, 1fr); gap: 10px }
 
 @media (min-width: 1000px) {
   .desk { grid-template: auto 1fr / minmax(0, 1fr) 370px; column-gap: 18px; align-items: start }
-  .paper-side { position: sticky; top: 10px; grid-row: span 2 }
 
-  /* A plan with lots to sell can be taller than the window, so it has to scroll with the page. */
-  .paper-side:has(.from-rack) { position: static }
+  /* This side sticks by the paper's foot, so a tall paper scrolls until its buttons are in view.
+     Around a shorter one it's a window high, which leaves the paper room to stick by its top. */
+  .paper-side {
+    --below-paper: 0px;
+    grid-row: span 2;
+    align-self: end;
+    position: sticky;
+    bottom: calc(-1 * var(--below-paper));
+    min-height: min(100%, 100dvh - 10px + var(--below-paper));
+  }
+  .papers { position: sticky; top: 10px }
+
+  /* The market hangs below the paper, and needn't be in view. */
+  .paper-side:has(.market) { --below-paper: calc(10px + 16rem) }
+  .papers > .market { min-height: 16rem }
 }
 
 /* On a phone the cellar comes first, with the plan directly below it. */
 @media (max-width: 640px) {
-  .cellar-side, .paper-side { display: contents }
+  .cellar-side, .paper-side, .papers { display: contents }
   .cellar-side > .stairs { order: -2 }
-  .paper-side > .paper { order: -1 }
+  .papers > .paper { order: -1 }
 }
 
 .paper {

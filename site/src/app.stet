@@ -38,12 +38,14 @@ view Page() {
         <RackPanel/>
       </div>
       <div class="paper-side">
-        match game.house.stage {
-          :working => { <Daybook/><Market/> }
-          :handing_over => <Handover/>
-          :finished => <Ending/>
-          :ruined => <Ruin/>
-        }
+        <div class="papers">
+          match game.house.stage {
+            :working => { <Daybook/><Market/> }
+            :handing_over => <Handover/>
+            :finished => <Ending/>
+            :ruined => <Ruin/>
+          }
+        </div>
       </div>
       <Archive/>
     </main>

@@ -157,9 +157,14 @@ test "in any window, a paper that fits stays in view, and a taller one scrolls t
     tab.resize(width, height)
     tab.hover(css(".masthead h1"))
     paper = tab.bounding_box(css(".paper"))
+    expect paper.y == tab.bounding_box(css(".desk")).y
     if paper.height <= F64(height) {
       tab.scroll_by(css(".masthead h1"), 0.0, 200.0)
-      expect is_in_window(tab.bounding_box(css(".paper")), height)
+
+      // Toward the page's end it's pushed up, so that the market can be seen.
+      (side, desk) = (tab.bounding_box(css(".papers")), tab.bounding_box(css(".desk")))
+      is_at_end = side.y + side.height == desk.y + desk.height
+      expect is_at_end or is_in_window(tab.bounding_box(css(".paper")), height)
     } else {
       tab.scroll_by(css(".masthead h1"), 0.0, (paper.y + paper.height - F64(height)).ceil())
       buttons = tab.bounding_boxes(css(".proceed button, .paper > button"))
