@@ -63,6 +63,12 @@ fn open_whole_plan() -> BrowserTab {
   tab
 }
 
+// How far a swipe scrolls can vary, and the next one mustn't run off the screen.
+fn center(tab: BrowserTab, slider: Str) {
+  tab.hover(slider)
+  tab.scroll_by(slider, 0.0, tab.bounding_box(slider).y - 400.0)
+}
+
 fn knobs(tab: BrowserTab) -> List<Text> { sliders.map(slider => tab.value(slider)) }
 
 test "no swipe that scrolls changes the plan or a knob, wherever it starts and however it slants" {
@@ -76,6 +82,7 @@ test "no swipe that scrolls changes the plan or a knob, wherever it starts and h
       (0.9, -70.0, -90.0),
       (0.6, 88.0, 90.0),
     ] {
+      center(tab, slider)
       expect swipe(tab, slider, share, right, down) > 0.0
       expect (knobs(tab), tab.texts(css(".paper"))) == before
     }
@@ -103,6 +110,7 @@ test "every slider can still be moved in every other way, even just after a swip
   for at, slider in sliders {
     tab.type(slider, "2")
     before = tab.texts(css(".slider b"))[at]
+    center(tab, slider)
     _ = swipe(tab, slider, 0.3, 0.0, -60.0)
     (width, y) = (tab.bounding_box(slider).width, tab.bounding_box(slider).height / 2.0)
     match way {
