@@ -89,3 +89,35 @@ test "nothing that was chosen in a game shows once that game has gone, or if it 
     expect tab.count(chosen) == 0
   }
 }
+
+const racking_save =
+  `{"seed":4,"moves":[{"work":[{"bottles":45,"grapes":"hillside","lay_down":5},5]}]}`
+
+const unread_notice = "Your saved game couldn't be read, so this is a new one."
+
+test "a save with a damaged name is reported and kept, and isn't loaded as another house" {
+  tab = games.open_save(racking_save)
+  expect tab.texts(css(".year, .purse")) == ["1906", "₤1,838"] and tab.count(css(".racked")) == 25
+  expect tab.count(css(".page > .alert")) == 0
+
+  (name, wrong) = each(("moves", "movez"), ("lay_down", "lay_dowz"), ("seed", "seez"))
+  damaged = racking_save.replace(name, wrong)
+  tab.store(:local, "vinegar-stairs", damaged)
+  tab.reload()
+  expect tab.texts(css(".year")) == ["1901"] and tab.is_visible(unread_notice)
+  tab.click("Work the year")
+  expect tab.stored(:local, "vinegar-stairs.unread") == damaged
+}
+
+test "a tab that has missed a save's damage says so before it saves over it" {
+  tab = games.open_in(1901)
+  damaged = racking_save.replace("bottles", "bottlez")
+  tab.store(:local, "vinegar-stairs", damaged, is_heard: false)
+  tab.click("Work the year")
+  expect tab.is_visible(unread_notice) and tab.stored(:local, "vinegar-stairs") == damaged
+  expect tab.texts(css(".year")) == ["1901"] and tab.count(css(".playing")) == 0
+
+  tab.click("Work the year")
+  expect tab.texts(css(".year")) == ["1902"]
+  expect tab.stored(:local, "vinegar-stairs.unread") == damaged
+}
