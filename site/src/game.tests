@@ -121,3 +121,52 @@ test "a tab that has missed a save's damage says so before it saves over it" {
   expect tab.texts(css(".year")) == ["1902"]
   expect tab.stored(:local, "vinegar-stairs.unread") == damaged
 }
+
+// This has every name that the game writes for a field or a move.
+fn whole_save() -> Text {
+  worked = Plan { ..season.founders_plan, tap: Tap { at: 0, bottles: 5 } }.selling(1901, 1)
+  json.encode(Saved {
+    moves: [
+      :work(worked, 5),
+      :work(worked, 1),
+      :grant(:roof),
+      :buy_cask(:chestnut, 10),
+      :replace_cask(4, :cherry, 10),
+      :add_room,
+      :take_keys,
+    ],
+  })
+}
+
+// Each name misspelled in turn, and a strange one added at each end of each object.
+fn with_strange_names(save: Str) -> List<Text> {
+  var damaged = List<Text>()
+  for at in 1..save.size {
+    (before, after) = (save[..at], save[at..])
+    if save[at] == '"' and save[at - 1] is 'a'..='z' { damaged.push("{before}z{after}") }
+    if save[at - 1] == '{' { damaged.push(before + `"strange":0,` + after) }
+    if save[at] == '}' { damaged.push(before + `,"strange":null` + after) }
+  }
+
+  damaged
+}
+
+test "a save with a strange name anywhere in it can't be read" {
+  set_time_limit(120s)
+  tab = games.open_in(1901)
+  for damaged in with_strange_names(whole_save()) {
+    tab.store(:local, "vinegar-stairs", whole_save())
+    expect not tab.is_visible(unread_notice)
+    tab.store(:local, "vinegar-stairs", damaged)
+    expect tab.is_visible(unread_notice)
+  }
+}
+
+test "no choice overwrites a damaged save before the page has reported it" {
+  (year, buttons) = changes[each(0..changes.size)]
+  tab = games.open_in(year)
+  damaged = json.encode(games.saved_by(tab)).replace("seed", "seez")
+  tab.store(:local, "vinegar-stairs", damaged, is_heard: false)
+  for button in buttons { tab.click(button) }
+  expect tab.is_visible(unread_notice) and tab.stored(:local, "vinegar-stairs") == damaged
+}
