@@ -117,8 +117,12 @@ Three things must always hold:
 - The taste of a wood belongs to the vinegar, and travels down the stairs with it.
 - The cooper makes casks of 10, 15, 25, 40, 60, 80 and 100 liters. A saved move that the rules refuse,
   such as one that buys 37 liters, is skipped with a notice, and the rest of the save loads.
-- A save that's damaged, or has a number outside its range, such as 5 liters, can't be read at all.
-  The page says so and starts a new game. The old text is kept under `vinegar-stairs.unread`.
+- A save can't be read at all if it's cut short, has a number outside its range, such as 5 liters, or
+  has a name anywhere in it that the game has never written. The page says so and starts a new game.
+  The next move keeps the old text under `vinegar-stairs.unread`. A save that only lacks what later
+  versions added still loads.
+- If the save becomes unreadable while a tab is open, that tab gives the same notice, but keeps the
+  house that it has. If it hadn't heard, its next move is dropped, and it gives the notice then.
 
 ## What's proved
 

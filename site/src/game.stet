@@ -2,13 +2,14 @@
 import storage
 import ./playback
 import ./rules/house { Move }
-import ./rules/saved { Saved }
+import ./rules/saved { Saved, read_save }
 import ./rules/season { Plan }
 
 // This year's plan, once the player has changed it from last year's.
 var draft: Plan? = none
 
-live slot = storage.slot("vinegar-stairs", Saved {}, on.outside_change: start_afresh())
+live slot =
+  storage.slot("vinegar-stairs", Saved {}, from_text: read_save, on.outside_change: start_afresh())
 
 pub live current = @slot.value
 live replayed = @current.replay()
@@ -65,8 +66,10 @@ pub fn begin_again() {
 }
 
 // If another tab has just moved, this one's choice was about a house that has gone, so it's
-// dropped.
+// dropped. It's also dropped if the save has become unreadable, so that the page can say so first.
 fn save(changed: Saved) {
-  seen = @current
+  (seen, was_warned) = (@current, @is_save_unreadable)
+  @slot.read_again()
+  if @is_save_unreadable and not was_warned { return start_afresh() }
   @slot.change(newest => if newest == seen { newest = changed })
 }

@@ -170,3 +170,13 @@ test "no choice overwrites a damaged save before the page has reported it" {
   for button in buttons { tab.click(button) }
   expect tab.is_visible(unread_notice) and tab.stored(:local, "vinegar-stairs") == damaged
 }
+
+test "looking for damage before a move loses none of the moves that full storage kept back" {
+  tab = games.open_save(each(`{"seed":4,"moves":[]}`, `{"seez":4}`))
+  tab.set_storage_full(true)
+  for _ in 0..3 { tab.click("Work the year") }
+  expect tab.texts(css(".year")) == ["1904"]
+  tab.set_storage_full(false)
+  tab.click("Work the year")
+  expect games.saved_by(tab).moves.size == 4
+}

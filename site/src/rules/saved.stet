@@ -8,6 +8,12 @@ const first_seed = 4
 pub data Saved { seed: Int = first_seed, moves: List<Move> = [] }
 pub Saved is Json
 
+// A name that the game doesn't know makes the whole save unreadable. If it were skipped, the field
+// that was meant would take its default, and the save would load as another house.
+pub fn read_save(text: Str) -> Saved? {
+  json.decode_strict<Saved>(text) catch _ { return none }
+}
+
 // The page saves only moves that are allowed, so a refused one means that the save or the rules
 // have changed since.
 pub data Replay { house: House, refused: Int }

@@ -23,6 +23,8 @@ const replaced_record: Str = embed "saves/replaced.txt"
 const ruined_record: Str = embed "saves/ruined.txt"
 const unfinished_record: Str = embed "saves/unfinished.txt"
 
+fn load(save: Str) -> Saved { read_save(save) else panic("a fixed save can be read") }
+
 fn spaced(numbers: [Int]) -> Text { numbers.map(number => "{number}").join(" ") }
 
 fn describe_vinegar(blend: Vinegar) -> Text {
@@ -57,7 +59,7 @@ fn describe(house: House) -> List<Text> {
 test "a fixed save from before the rack loads as the house that it always has" {
   (save, record) =
     each((century, century_record), (ruined, ruined_record), (unfinished, unfinished_record))
-  house = json.decode<Saved>(save).replay().house
+  house = load(save).replay().house
   expect house.rack.lots.is_empty() and house.rack.room == 60 and house.habit.lay_down == 0
 
   found = describe(house)
@@ -74,14 +76,14 @@ fn describe_rack(house: House) -> List<Text> {
 }
 
 test "a fixed save that uses the rack loads as the house that it always has" {
-  Replay { house, refused } = json.decode<Saved>(racked).replay()
+  Replay { house, refused } = load(racked).replay()
   found = describe(house) + describe_rack(house)
   for i, line in racked_record.lines() { expect found.get(i) == line }
   expect found.size == racked_record.lines().size and refused == 0
 }
 
 test "a fixed save that replaces casks loads as the house that it always has" {
-  Replay { house, refused } = json.decode<Saved>(replaced).replay()
+  Replay { house, refused } = load(replaced).replay()
   found = describe(house) + describe_rack(house)
   for i, line in replaced_record.lines() { expect found.get(i) == line }
   expect found.size == replaced_record.lines().size and refused == 0
@@ -90,7 +92,7 @@ test "a fixed save that replaces casks loads as the house that it always has" {
 test "the fixed saves have no refused move, and use every wood, size, grape, seal and hope" {
   var houses = List<House>(), moves = List<Move>()
   for save in [century, ruined, unfinished] {
-    game = json.decode<Saved>(save)
+    game = load(save)
     var house = House(game.seed)
     for move in game.moves { expect house.play(move) }
     houses.push(house)
@@ -120,7 +122,7 @@ test "the fixed saves have no refused move, and use every wood, size, grape, sea
 const every_laurel: Str = embed "saves/every_laurel.json"
 
 test "all twenty-five laurels can be won in one game" {
-  game = json.decode<Saved>(every_laurel)
+  game = load(every_laurel)
   Replay { house, refused } = game.replay()
   expect (game.seed, refused, house.stage, house.laurels()) == (first_seed, 0, :finished, 25)
 }
@@ -153,9 +155,9 @@ test "any moves leave a house that keeps the game's rules, and that loads again"
   opening: Opening,
   moves: List<Move>,
 ) {
-  var game = json.decode<Saved>(century)
+  var game = load(century)
   game.moves = game.moves[..opening] + moves
-  expect json.decode<Saved>(json.encode(game)) == game
+  expect read_save(json.encode(game)) == game
 
   house = game.replay().house
   casks = house.stock.cellar.casks
@@ -176,4 +178,17 @@ test "any moves leave a house that keeps the game's rules, and that loads again"
   spent = price_of_all - price_of_inherited + house.granted.sum(wish => wish.cost)
   on_room = (house.rack.room - 60) * 10
   expect house.purse == 600 + house.entries.sum(entry => entry.balance()) - spent - on_room
+}
+
+test "a name is refused in a place where the game never writes one" {
+  move = each(
+    `{"take_keys":{"strange":0}}`,
+    `{"grant":{"roof":{"strange":0}}}`,
+    `{"buy_cask":["oak",10,{"strange":0}]}`,
+    `{"work":[{"bottles":45,"grapes":"plain","from_rack":{"strange":0}},1]}`,
+    `{"work":[{"bottles":45,"grapes":"plain","seed":4},1]}`,
+    `{"work":[{"bottles":45,"grapes":"plain","Lay_down":4},1]}`,
+  )
+  expect read_save(`{"seed":4,"moves":["take_keys"]}`) is not none
+  expect read_save(`{"seed":4,"moves":[` + move + "]}") is none
 }
