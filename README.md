@@ -30,7 +30,16 @@ a slider or a sideways drag moves it.
 
 The game is saved in the browser. Undo goes back as far as the day that the keeper took the keys.
 Tabs share one game. If one of them changes it, the others withdraw any open question or tasting,
-and a choice that's made in a tab which has fallen behind is dropped, even a new game.
+and a choice that's made in a tab which has fallen behind is dropped, even a new game. But "Buy a
+cask" stays open after another tab's move, so long as a cask can still be added.
+
+Three things must always hold:
+
+- Each heir is said to have found the oldest cask at just the score that the parent is said to have
+  left.
+- Every save that the game has ever written loads as the same house, but for a corrected score found
+  and the name that follows from it.
+- A save with a name that the game doesn't know is never loaded or overwritten without a notice.
 
 ## Replacing a cask
 
@@ -46,13 +55,11 @@ and a choice that's made in a tab which has fallen behind is dropped, even a new
   if another cask will become the oldest, whether that's the one above or the new one itself.
 - **The plan** is kept, but for its tap of a younger cask. Undo takes the replacement back.
 
-Three things must always hold:
+Two things must always hold:
 
 - Just after a replacement, the vinegar that was poured across has the harvests, years in wood and
   score that it had before.
 - Replacing a cask costs exactly its price, takes no time, and leaves the rack and the shelf alone.
-- Every earlier save loads as the same house, but for a corrected score found and the name that
-  follows from it.
 
 ## The rack
 
@@ -82,7 +89,7 @@ Three things must always hold:
   rack never holds more than its room.
 - A racked bottle keeps the contents and grade that it was bottled with, and laying it down or
   selling it changes no cask.
-- Every save from before the rack loads as the same house, with an empty rack.
+- Every save from before the rack loads with an empty rack.
 
 ## Limits
 
@@ -95,6 +102,12 @@ Three things must always hold:
 - **A build from before the rack can't load a game that has used it.** It would sell the bottles that
   were laid down, and can't read a save that has added room. Nor can a build from before
   replacements read a save that has one.
+- **A tab with an older version can overwrite a newer save.** If it couldn't read that save, the text
+  is kept under `vinegar-stairs.unread`, but the page has no way to bring it back.
+- **Damage that leaves a possible save can't be noticed,** such as a changed digit, or a move or an
+  optional field that's gone whole. It loads as the house that it now describes.
+- **The cellar's laurel goes by the casks that the heir gets,** even if one was just made smaller. So
+  replacing a drained cask with a small one can make the cellar full enough.
 
 ## Where the brief was silent
 
@@ -241,8 +254,10 @@ points that the oldest cask is behind, after selling 100 bottles a year in place
 | 5, with eight casks   |           4.5 |            2.2 |            1.3 |            0.5 |
 
 Page tests read back the page's figures and drawings. They try Undo, two tabs, a tab that has missed
-another's move, a fixed save, a damaged save, a phone's screen, a rack of 99 lots and random play. In
-drawn games, they compare what the daybook and the cooper say with what then happens.
+another's move, a fixed save, a strange name at each place in a save, a phone's screen, short windows,
+a rack of 99 lots and random play. They swipe from each kind of slider, with Chromium's emulated touch
+and not on a real phone. In drawn games, they compare what the daybook and the cooper say with what
+then happens, and move the sliders of a plan that falls short.
 
 ## The code
 
@@ -258,6 +273,7 @@ drawn games, they compare what the daybook and the cooper say with what then hap
 The page uses Stet's look, icons, dialog, tabs, tooltips and data_table. It leaves out these parts:
 
 - extra/undo, since dropping the last saved move does the job, and still works after a reload.
+- widgets/range_slider, since it has two thumbs, and each of the plan's sliders needs one.
 - extra/sortable, since casks stand in order of size, and can't be rearranged.
 - extra/zoomable, since the whole cellar is always in view, and choosing a cask gives its details.
 - data_table for the rack's lots, which are bottles to choose and sliders in the plan, and no table.
