@@ -139,3 +139,10 @@ test "every slider can still be moved in every other way, even just after a swip
     expect tab.texts(css(".slider b"))[at] != before
   }
 }
+
+test "a canceled press that wasn't a finger's doesn't stop the keys" {
+  tab = games.open_in(1901)
+  tab.fire_event(draw, "pointercancel")
+  tab.press_in(draw, "right")
+  expect tab.texts(css(".slider b"))[0] == "46"
+}

@@ -41,7 +41,7 @@ pub view Track(label: Str, amount: Int, most: Int, on.slide: Int) {
     on.pointermove={follow(event.dx, event.dy)}
     on.pointerup={accept()}
     // The browser has taken the finger to scroll, but may go on moving the knob until it lifts.
-    on.pointercancel={(@finger, @held) = (:scrolling, none)}
+    on.pointercancel={if @finger is not none { (@finger, @held) = (:scrolling, none) }}
     on.touchend={forget()}
     on.touchcancel={forget()}
   />
