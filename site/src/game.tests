@@ -180,3 +180,17 @@ test "looking for damage before a move loses none of the moves that full storage
   tab.click("Work the year")
   expect games.saved_by(tab).moves.size == 4
 }
+
+test "a game is saved as just its seed and its moves, in the text that it always has been" {
+  tab = games.open_in(1901)
+  tab.type("Bottles to lay down", "20")
+  tab.click("Work the year")
+  tab.type("Tap a younger cask", "Also tap the 60 L oak (Pickling)")
+  tab.type("Must for the top cask", "3")
+  tab.type("Bottles to sell from the lot of 1901", "5")
+  for button in ["Work the year", "Add 60 places for ₤600"] { tab.click(button) }
+  expect tab.texts(css(".year, .purse, .stored"))
+    == ["1903", "₤235", "35 of its 120 places are taken."]
+  expect tab.stored(:local, "vinegar-stairs")
+    == `{"seed":4,"moves":[{"work":[{"bottles":45,"grapes":"hillside","most_must":100,"lay_down":20,"from_rack":[]},1]},{"work":[{"bottles":45,"grapes":"hillside","most_must":3,"tap":{"at":0,"bottles":20},"lay_down":20,"from_rack":[[1901,5]]},1]},"add_room"]}`
+}

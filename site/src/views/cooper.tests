@@ -232,3 +232,40 @@ test "in any cellar, the cooper says where a replacement will stand and which ca
       == (after.casks[foot].contents != before.casks[foot].contents)
   }
 }
+
+test "the forecast leaves out a younger cask's tap, but the plan keeps it if nothing is bought" {
+  tab = open_tab("/")
+  tab.type("Bottles from the oldest cask", "60")
+  is_tapped = each(false, true)
+  if is_tapped {
+    tab.type("Tap a younger cask", "Also tap the 60 L oak (Pickling)")
+    tab.type("Bottles from that cask, this year only", "400")
+  }
+
+  tab.click("Buy a cask")
+  expect tab.texts(css("dialog .legend li"))
+    == ["With it, the oldest cask scores 52.7 in 1941", "Without it, 48.6"]
+  tab.click("Not now")
+  if is_tapped {
+    expect tab.texts(css(".slider b")) == ["60", "400", "45.0 L", "0"]
+  }
+}
+
+test "the cooper forgets an extra cask's wood and size once he's left" {
+  tab = open_tab("/")
+  tab.click("Buy a cask")
+  for choice in ["juniper", "40"] { tab.click(css("input[value='{choice}']")) }
+  expect tab.is_visible("Buy for ₤1,800")
+  for button in ["Not now", "Buy a cask"] { tab.click(button) }
+  expect tab.is_visible("Buy for ₤315")
+}
+
+test "a replacement's size is kept when another cask is chosen, until the cooper is left" {
+  tab = open_tab("/")
+  tab.click("Replace a cask")
+  for choice in ["40", "cask-1"] { tab.click(css("input[value='{choice}']")) }
+  expect tab.texts(css("dialog .alert"))
+    == ["The 60 L oak holds 58,200 ml, which won't fit in 40 L. Choose a larger size."]
+  for button in ["Not now", "Replace a cask"] { tab.click(button) }
+  expect tab.is_checked(css("input[value=cask-4]")) and tab.is_visible("Replace for ₤315")
+}

@@ -290,3 +290,11 @@ test "a draw that was given up is out of reach next year, but not once that year
   tab.click("Undo")
   expect (tab.value(draw), tab.attribute(draw, "max")) == ("60", "100")
 }
+
+test "each slider reaches as far as there's anything to draw, buy or lay down" {
+  tab = open_tab("/")
+  tab.type("Tap a younger cask", "Also tap the 60 L oak (Pickling)")
+  sliders = [draw, "Bottles from that cask, this year only", "Must for the top cask", lay_down]
+  expect sliders.map(slider => tab.attribute(slider, "max") else "") == ["102", "432", "14", "45"]
+  expect tab.texts(css(".slider b")) == ["45", "20", "13.3 L", "0"]
+}

@@ -131,3 +131,19 @@ test "an heir who buys an empty cask for the foot of the stairs still found what
     expect tab.texts(css("{place} h3")).last() == "Tullio the Thirsty"
   }
 }
+
+test "a keeper who grants both wishes is the Beloved, and is remembered for them" {
+  year = Move.work(season.founders_plan, 1)
+  tab = games.open_after(
+    List.filled(6, year)
+      + [:grant(:roof)]
+      + List.filled(9, year)
+      + [:grant(:parcels)]
+      + List.filled(5, year)
+  )
+  expect tab.is_visible("Elvira the Beloved")
+    and tab.has_text(css(".deeds"), "₤5,460 in the purse.")
+  expect tab.texts(css(".deeds"))[0]
+    .ends_with("The children slept dry. Tullio came home, thin but whole.")
+  expect tab.texts(css(".laurels")) == ["2 of 25"]
+}
