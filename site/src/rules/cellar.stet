@@ -46,12 +46,44 @@ pub fn Cellar.place_for(self, liters: Liters) -> Size {
   @casks.find_where(cask => cask.liters <= liters) else @casks.size
 }
 
+// Adds an empty cask.
 pub fn Cellar.install(edit self, wood: Wood, liters: Liters) {
   spec place = old @place_for(liters)
   claim @casks == (old @casks)[..place] + [Cask(wood, liters)] + (old @casks)[place..]
   claim has_same_account(old self, self)
 
   @casks.insert(@place_for(liters), Cask(wood, liters))
+}
+
+// A new cask is filled from the one above it. At the top of the stairs, it waits for the must.
+pub fn Cellar.set_up(edit self, wood: Wood, liters: Liters) {
+  claim is_set_up(old self, wood, liters, self)
+
+  at = @place_for(liters)
+  @install(wood, liters)
+  if at > 0 { _ = @work(:top_up(at)) }
+}
+
+// Whether there's one more cask, which holds just what the one above it gave, and nothing else has
+// changed.
+pub spec fn is_set_up(before: Cellar, wood: Wood, liters: Liters, after: Cellar) -> Bool {
+  place = before.place_for(liters)
+  if after.casks.size != before.casks.size + 1 { return false }
+
+  added = after.casks[place]
+  is_filled = if place == 0 {
+    added.contents == Vinegar()
+  } else {
+    gave(before.casks[place - 1], added.contents, after.casks[place - 1])
+      and ml_in(added) == min(liters * 1000, over_tap(before.casks[place - 1]))
+  }
+
+  added.wood == wood
+    and added.liters == liters
+    and is_filled
+    and (every at in 0..place - 1 { after.casks[at] == before.casks[at] })
+    and (every at in place..before.casks.size { after.casks[at + 1] == before.casks[at] })
+    and has_same_account(before, after)
 }
 
 // Vinegar is never spilled, so a cask can only be replaced by one that holds it all.
@@ -104,7 +136,7 @@ spec fn is_in_order_at(step: Int, liters: Liters, others: [Cask]) -> Bool {
   }
 }
 
-pub spec fn has_same_account(before: Cellar, after: Cellar) -> Bool {
+spec fn has_same_account(before: Cellar, after: Cellar) -> Bool {
   after.bought == before.bought
     and after.bottled == before.bottled
     and after.evaporated == before.evaporated

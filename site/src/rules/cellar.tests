@@ -1,3 +1,5 @@
+import ./season
+
 // An oak cask with 15 liters of harvest 0 and 10 of harvest 1, above a cherry cask of harvest 0.
 fn two_casks() -> Cellar {
   var cellar = Cellar(:oak, 25)
@@ -35,6 +37,17 @@ test "a new cask takes its place by size" {
   cellar.install(:acacia, 100)
   cellar.install(:mulberry, 15)
   expect cellar.casks.map(cask => cask.wood) == [Wood.acacia, :oak, :mulberry, :juniper, :cherry]
+}
+
+test "a new cask gets no more than the one above can spare, and at the top gets nothing" {
+  var cellar = season.inherited_stock().cellar
+  cellar.set_up(:cherry, 40)
+  cellar.set_up(:acacia, 40)
+  cellar.set_up(:juniper, 60)
+
+  // The oak had 58.2 liters, and keeps the 15 that are under its tap.
+  expect cellar.casks[..4].map(cask => (cask.wood, cask.volume()))
+    == [(Wood.juniper, 0), (:oak, 15_000), (:acacia, 3200), (:cherry, 40_000)]
 }
 
 test "a replacement gets all the old cask's vinegar, and isn't topped up" {

@@ -3,8 +3,8 @@ import json { Json }
 import ./batches { Batch, are_batches_of }
 import ./books { Entry, Lire, Sale, balance_of }
 import ./calendar { Year }
-import ./cask { Liters, gave, ml_in, ml_per_liter, over_tap }
-import ./cellar { Cellar, has_same_account, is_replaced }
+import ./cask { Liters, ml_in, ml_per_liter }
+import ./cellar { is_replaced, is_set_up }
 import ./family { Keeper }
 import ./grading { Tasting, Tenths, is_tasting_of }
 import ./grapes { Weather }
@@ -13,7 +13,7 @@ import ./legacy { Legacy }
 import ./rack { Rack, Trade, bay_price }
 import ./rack_spec { bottles_in, drawn_of, is_traded, racked_of, sold_of }
 import ./season { Plan, Stock, Yield }
-import ./vinegar { Harvest, Vinegar }
+import ./vinegar { Harvest }
 import ./woods { Wood }
 import ./year_promises
 import ./year_spec { bottled_from, is_year }
@@ -263,7 +263,7 @@ fn House.buy_cask(edit self, wood: Wood, liters: Liters) {
   proved require @stage is :working
 
   @purse -= cask_price(wood, liters)
-  set_up_cask(edit @stock.cellar, wood, liters)
+  @stock.cellar.set_up(wood, liters)
 }
 
 fn House.replace_cask(edit self, at: Size, wood: Wood, liters: Liters) {
@@ -271,37 +271,6 @@ fn House.replace_cask(edit self, at: Size, wood: Wood, liters: Liters) {
 
   @purse -= cask_price(wood, liters)
   @stock.cellar.replace(at, wood, liters)
-}
-
-// A new cask is filled from the one above it. At the top of the stairs, it waits for the must.
-pub fn set_up_cask(edit cellar: Cellar, wood: Wood, liters: Liters) {
-  claim is_set_up(old cellar, wood, liters, cellar)
-
-  at = cellar.place_for(liters)
-  cellar.install(wood, liters)
-  if at > 0 { _ = cellar.work(:top_up(at)) }
-}
-
-// Whether there's one more cask, which holds just what the one above it gave, and nothing else has
-// changed.
-spec fn is_set_up(before: Cellar, wood: Wood, liters: Liters, after: Cellar) -> Bool {
-  place = before.place_for(liters)
-  if after.casks.size != before.casks.size + 1 { return false }
-
-  added = after.casks[place]
-  is_filled = if place == 0 {
-    added.contents == Vinegar()
-  } else {
-    gave(before.casks[place - 1], added.contents, after.casks[place - 1])
-      and ml_in(added) == min(liters * 1000, over_tap(before.casks[place - 1]))
-  }
-
-  added.wood == wood
-    and added.liters == liters
-    and is_filled
-    and (every at in 0..place - 1 { after.casks[at] == before.casks[at] })
-    and (every at in place..before.casks.size { after.casks[at + 1] == before.casks[at] })
-    and has_same_account(before, after)
 }
 
 pub data Outcome { stock: Stock, rack: Rack, entry: Entry, purse: Lire }

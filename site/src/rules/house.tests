@@ -27,17 +27,6 @@ test "a new cask is paid for, and filled from the one above" {
   expect not house.play(:buy_cask(:acacia, 10))
 }
 
-test "a new cask gets no more than the one above can spare, and at the top gets nothing" {
-  var cellar = House(4).stock.cellar
-  set_up_cask(edit cellar, :cherry, 40)
-  set_up_cask(edit cellar, :acacia, 40)
-  set_up_cask(edit cellar, :juniper, 60)
-
-  // The oak had 58.2 liters, and keeps the 15 that are under its tap.
-  expect cellar.casks[..4].map(cask => (cask.wood, cask.volume()))
-    == [(Wood.juniper, 0), (:oak, 15_000), (:acacia, 3200), (:cherry, 40_000)]
-}
-
 test "the stairs hold eight casks" {
   var house = House { ..House(4), purse: 9999 }
   for _ in 0..4 { expect house.play(:buy_cask(:chestnut, 10)) }

@@ -188,7 +188,7 @@ fn placing(cellar: Cellar, liters: Liters) -> Text {
 }
 
 fn with_cask(take stock: Stock, wood: Wood, liters: Liters) -> Stock {
-  house.set_up_cask(edit stock.cellar, wood, liters)
+  stock.cellar.set_up(wood, liters)
   stock
 }
 

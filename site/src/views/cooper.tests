@@ -59,7 +59,7 @@ test "in any cellar, the cooper says where each size will stand and what it will
   for size in cask.sizes {
     tab.click(css("input[value='{size}']"))
     var after = copy before
-    house.set_up_cask(edit after, :cherry, size)
+    after.set_up(:cherry, size)
     at = after.casks.find_where(it => it.wood is :cherry) else panic("it wasn't set up")
     held = after.casks[at].volume()
     if at == 0 {
