@@ -1,22 +1,21 @@
 // The whole game: a cellar, a purse, and the family that hands them on.
 import json { Json }
-import ./batches { Batch, are_batches_of }
-import ./books { Entry, Lire, Sale, balance_of }
+import ./batches { Batch }
+import ./books { Entry, Lire, Sale }
 import ./calendar { Year }
-import ./cask { Liters, ml_in, ml_per_liter }
-import ./cellar { is_replaced, is_set_up }
+import ./cask { Liters, ml_per_liter }
 import ./family { Keeper }
-import ./grading { Tasting, Tenths, is_tasting_of }
+import ./grading { Tenths }
 import ./grapes { Weather }
 import ./hopes { Order, Wish }
+import ./house_spec { earned, is_as_promised, is_outcome, is_year_later, unbooked }
 import ./legacy { Legacy }
 import ./rack { Rack, Trade, bay_price }
-import ./rack_spec { bottles_in, drawn_of, is_traded, racked_of, sold_of }
-import ./season { Plan, Stock, Yield }
+import ./rack_spec { bottles_in, drawn_of, racked_of, sold_of }
+import ./season { Plan, Stock }
 import ./vinegar { Harvest }
 import ./woods { Wood }
 import ./year_promises
-import ./year_spec { bottled_from, is_year }
 
 pub const most_casks = 8
 
@@ -76,122 +75,17 @@ pub type House {
     @legacies[heir].score_found == @legacies[heir - 1].score_left()
   }
 
-// What has been bottled but is in no batch, as the founder's bottles aren't.
-spec fn unbooked(house: House, harvest: Harvest) -> Int {
-  house.stock.cellar.bottled.ml_of(harvest) - house.entries.sum(entry => bottled_of(entry, harvest))
-}
-
-spec fn held_of(house: House, harvest: Harvest) -> Int {
-  house.stock.cellar.casks.sum(it => it.contents.ml_of(harvest))
-}
-
-spec fn earned(house: House) -> Int { house.entries.sum(balance_of) }
-
-spec fn bottled_of(entry: Entry, harvest: Harvest) -> Int {
-  entry.batches.sum(batch => batch.contents.ml_of(harvest))
-}
-
 pub fn House.new(seed: Int) -> House { House { seed, stock: season.inherited_stock() } }
 
 pub fn House.year(self) -> Year { calendar.year_of(@stock.stars.size) }
 
 pub fn House.weather(self) -> Weather { grapes.weather_in(@year(), @seed) }
 
-// Returns false if the move isn't allowed now.
+// Returns false if the move isn't allowed now. house_spec says what each move promises.
 pub fn House.play(edit self, move: Move) -> Bool {
   claim result == old @allows(move)
   claim result or identical(self, old self)
-
-  // A keeper can always work, and the books only ever gain pages.
-  claim if move is :work(_, years) and old @stage is :working {
-    result and old @entries.size < @entries.size <= old @entries.size + years
-  }
-
-  claim (old @entries).is_prefix_of(@entries)
-
-  // However many years are worked, the purse gains just what their pages show.
-  claim if result and move is :work(plan, 1) { is_year_later(old self, plan, old @weather(), self) }
-  claim if move is :work(_, _) { @purse - earned(self) == old @purse - earned(old self) }
-
-  // A cask or a wish costs its price, and a wish doesn't touch the cellar.
-  claim if result and move is :buy_cask(wood, liters) {
-    is_set_up(old @stock.cellar, wood, liters, @stock.cellar)
-      and @stock.cellar.casks.size <= 8
-      and @purse == old @purse - cask_price(wood, liters)
-  }
-
-  claim if result and move is :grant(wish) {
-    @stock == old @stock and @purse == old @purse - wish.cost
-  }
-
-  // Any keeper at work who has the money can replace any cask, however many there are, with one of
-  // the cooper's that holds its vinegar.
-  claim if move is :replace_cask(at, wood, liters) {
-    result
-      == (old @stage is :working
-        and old @purse >= cask_price(wood, liters)
-        and cask.sizes.has(liters)
-        and old @stock.cellar.casks.get(at) is some(retired)
-        and ml_in(retired) <= liters * 1000)
-  }
-
-  claim if result and move is :replace_cask(at, wood, liters) {
-    is_replaced(old @stock.cellar, at, wood, liters, @stock.cellar)
-      and @purse == old @purse - cask_price(wood, liters)
-      and (@keeper, @stage, @habit) == old (@keeper, @stage, @habit)
-  }
-
-  // A replacement spills nothing, and spoils nothing: the new cask tastes as the old one did.
-  claim if result and move is :replace_cask(at, wood, liters) {
-    (every harvest: Harvest { held_of(self, harvest) == held_of(old self, harvest) })
-      and any added in @stock.cellar.casks {
-        added.wood == wood and added.liters == liters and every tasting: Tasting {
-          is_tasting_of(tasting, added.contents, @stock.stars)
-            == is_tasting_of(tasting, old @stock.cellar.casks[at].contents, old @stock.stars)
-        }
-      }
-  }
-
-  // Room is 60 places for 600 lire, up to 300, for any keeper at work who has the money.
-  claim if move is :add_room {
-    result == (old @stage is :working and old @purse >= 600 and old @rack.room <= 240)
-  }
-
-  claim if result and move is :add_room {
-    @rack.room == old @rack.room + 60 and @purse == old @purse - 600 and @stock == old @stock
-  } else {
-    @rack.room == old @rack.room
-  }
-
-  // Only work puts a bottle in the rack or takes one out, so the heir inherits them all.
-  claim move is :work(_, _) or @rack.lots == old @rack.lots
-
-  // A wish that's paid for is recorded, and nothing else gives or takes one.
-  claim if result and move is :grant(wish) {
-    @granted == old @granted + [wish]
-  } else {
-    @granted == old @granted
-  }
-
-  // Only work makes time pass, rates a harvest, writes in the books or judges a keeper.
-  claim if move is not :work(_, _) {
-    @stock.stars == old @stock.stars and @entries == old @entries and @legacies == old @legacies
-  }
-
-  // The keys can be taken just when they're offered. They go to the next in line, who can work.
-  claim if move is :take_keys { result == (old @stage is :handing_over) }
-  claim if result and move is :take_keys {
-    Int(@keeper) == Int(old @keeper) + 1 and @stage is :working
-  }
-
-  // The heir inherits the very cellar that was left, and the purse or the debt.
-  claim if move is :take_keys { identical(@stock, old @stock) and @purse == old @purse }
-
-  // Nothing but a year's work can put the house in debt.
-  claim move is :work(_, _) or @purse >= min(old @purse, 0)
-
-  // The cooper makes only his own sizes, whatever a save asks for.
-  claim if result and move is :buy_cask(_, liters) { cask.sizes.has(liters) }
+  claim is_as_promised(old self, move, result, self)
 
   if not @allows(move) { return false }
   match move {
@@ -311,45 +205,6 @@ fn House.outcome_in(self, plan: Plan, weather: Weather) -> Outcome {
   Outcome { stock, rack, entry, purse: @purse + entry.balance() }
 }
 
-// Whether the entry records a true year in the cellar, and the purse has gained just what it shows.
-spec fn is_outcome(house: House, plan: Plan, weather: Weather, outcome: Outcome) -> Bool {
-  (before, entry) = (house.stock, outcome.entry)
-  is_recorded = any made: Yield {
-    is_year(before, plan, made, outcome.stock.cellar)
-      and are_batches_of(entry.batches, made.batches, before.stars)
-      and entry.must == made.must
-      and entry.evaporated == made.evaporated
-  }
-
-  casks = before.cellar.casks
-  is_recorded
-    and entry.year == 1876 + before.stars.size
-    and (every sale in entry.sales { sale.year == entry.year })
-    and is_traded(
-      house.rack,
-      plan,
-      bottled_from(casks, plan, casks.size - 1) / 100,
-      entry.batches,
-      Trade { laid_down: entry.laid_down, sales: entry.sales },
-      outcome.rack,
-    )
-    and (every harvest: Harvest {
-      outcome.stock.cellar.bottled.ml_of(harvest)
-        == before.cellar.bottled.ml_of(harvest) + bottled_of(entry, harvest)
-    })
-    and outcome.stock.stars == before.stars + [plan.grapes.stars_after(weather)]
-    and entry.grapes == (entry.must * plan.grapes.price_after(weather) + 999) / 1000
-    and outcome.purse == house.purse + balance_of(entry)
-}
-
-// Whatever a plan lays down or sells from whichever rack, the casks fare as they would without it.
-pub proof fn the_rack_changes_no_cask(house: House, other: House, plan: Plan) {
-  require other.stock == house.stock and other.seed == house.seed
-  claim if house.outcome_of(plan) returns one {
-    if other.outcome_of(plan.without_rack()) returns plain { one.stock == plain.stock }
-  }
-}
-
 pub fn House.is_ruined_by(self, purse: Lire) -> Bool { purse < -@keeper.credit() }
 
 fn House.work(edit self, plan: Plan, years: Years) {
@@ -366,17 +221,6 @@ fn House.work(edit self, plan: Plan, years: Years) {
 
     if @stage is :working { @work_year(plan.routine(), @weather()) }
   }
-}
-
-// Whether `after` is one year on from `before`, and has that year's entry added to its books.
-spec fn is_year_later(before: House, plan: Plan, weather: Weather, after: House) -> Bool {
-  entry = after.entries.last() else return false
-  after.entries == before.entries + [entry] and is_outcome(before, plan, weather, Outcome {
-    stock: after.stock,
-    rack: after.rack,
-    entry,
-    purse: after.purse,
-  })
 }
 
 fn House.work_year(edit self, plan: Plan, weather: Weather) {
