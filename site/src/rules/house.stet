@@ -38,6 +38,18 @@ pub type Move =
 
 pub Move is Json
 
+// What's paid on the spot. A year's costs go through its books instead.
+pub fn Move.price(self) -> Lire {
+  match self {
+    :buy_cask(wood, liters) | :replace_cask(_, wood, liters) => cask_price(wood, liters)
+    :add_room => bay_price
+    :grant(wish) => wish.cost
+    :work(_, _) | :take_keys => 0
+  }
+}
+
+pub fn cask_price(wood: Wood, liters: Liters) -> Lire { wood.price * (liters + 20) / 2 }
+
 pub type House {
   pub readonly seed: Int,
   pub readonly stock: Stock,
@@ -88,36 +100,37 @@ pub fn House.play(edit self, move: Move) -> Bool {
   claim is_as_promised(old self, move, result, self)
 
   if not @allows(move) { return false }
+  @purse -= move.price()
   match move {
     :work(plan, years) => @work(plan, years)
-    :buy_cask(wood, liters) => @buy_cask(wood, liters)
-    :grant(wish) => @grant(wish)
+    :buy_cask(wood, liters) => @stock.cellar.set_up(wood, liters)
+    :replace_cask(at, wood, liters) => @stock.cellar.replace(at, wood, liters)
+    :add_room => @rack.add_bay()
+    :grant(wish) => @granted.push(wish)
     :take_keys => @take_keys()
-    :add_room => @add_room()
-    :replace_cask(at, wood, liters) => @replace_cask(at, wood, liters)
   }
 
   true
 }
 
 pub fn House.allows(self, move: Move) -> Bool {
+  can_pay = @stage is :working and move.price() <= @purse
   match move {
     :work(_, _) => @stage is :working
-    :buy_cask(wood, liters) => {
-      cask.sizes.has(liters) and @can_spend(cask_price(wood, liters)) and @has_free_step()
+    :buy_cask(_, liters) => can_pay and cask.sizes.has(liters) and @has_free_step()
+    :replace_cask(at, _, liters) => {
+      can_pay and cask.sizes.has(liters) and @stock.cellar.can_replace(at, liters)
     }
-    :grant(wish) => @can_spend(wish.cost) and @open_wishes().has(wish)
+    :add_room => can_pay and @rack.can_grow()
+    :grant(wish) => can_pay and @open_wishes().has(wish)
     :take_keys => @stage is :handing_over
-    :add_room => @can_spend(bay_price) and @rack.can_grow()
-    :replace_cask(at, wood, liters) => {
-      cask.sizes.has(liters)
-        and @can_spend(cask_price(wood, liters))
-        and @stock.cellar.can_replace(at, liters)
-    }
   }
 }
 
-fn House.can_spend(self, cost: Lire) -> Bool { @stage is :working and cost <= @purse }
+fn House.take_keys(edit self) {
+  @keeper = @keeper.heir() else panic("the last keeper doesn't hand over")
+  @stage = :working
+}
 
 pub fn House.has_free_step(self) -> Bool { @stock.cellar.casks.size < most_casks }
 
@@ -135,36 +148,6 @@ pub fn House.open_orders(self) -> List<Order> {
 
 pub fn House.open_wishes(self) -> List<Wish> {
   Wish.all.filter(wish => hopes.is_open(wish.year, @year()) and not @granted.has(wish))
-}
-
-fn House.grant(edit self, wish: Wish) {
-  proved require @stage is :working
-
-  @purse -= wish.cost
-  @granted.push(wish)
-}
-
-fn House.add_room(edit self) {
-  proved require @stage is :working and @rack.can_grow()
-
-  @purse -= bay_price
-  @rack.add_bay()
-}
-
-pub fn cask_price(wood: Wood, liters: Liters) -> Lire { wood.price * (liters + 20) / 2 }
-
-fn House.buy_cask(edit self, wood: Wood, liters: Liters) {
-  proved require @stage is :working
-
-  @purse -= cask_price(wood, liters)
-  @stock.cellar.set_up(wood, liters)
-}
-
-fn House.replace_cask(edit self, at: Size, wood: Wood, liters: Liters) {
-  proved require @stage is :working and @stock.cellar.can_replace(at, liters)
-
-  @purse -= cask_price(wood, liters)
-  @stock.cellar.replace(at, wood, liters)
 }
 
 pub data Outcome { stock: Stock, rack: Rack, entry: Entry, purse: Lire }
@@ -264,9 +247,4 @@ pub fn House.laurels(self) -> Int {
   @entries.sum(entry => entry.filled.size)
     + @granted.size
     + @legacies.count(it => it.is_well_kept())
-}
-
-fn House.take_keys(edit self) {
-  @keeper = @keeper.heir() else panic("the last keeper doesn't hand over")
-  @stage = :working
 }
