@@ -1,10 +1,9 @@
-import ./players
 import ./grading
-
-const usual = season.founders_plan
+import ./houses { StartYear, first_house, house_in, usual }
+import ./players
 
 test "a year's books add up" {
-  var house = House(4)
+  var house = first_house()
   expect house.weather() == :fair
   expect house.play(:work(usual, 1))
 
@@ -14,13 +13,13 @@ test "a year's books add up" {
 }
 
 test "a younger cask sells for what it holds, and is tapped only in the first of several years" {
-  var house = House(4)
+  var house = first_house()
   expect house.play(:work(Plan { ..usual, tap: season.Tap { at: 1, bottles: 10 } }, 2))
   expect house.entries.map(entry => entry.sales.map(sale => sale.takings())) == [[900, 60], [900]]
 }
 
 test "a new cask is paid for, and filled from the one above" {
-  var house = House(4)
+  var house = first_house()
   expect house.play(:buy_cask(:cherry, 10))
   expect house.purse == 600 - 270
   expect house.stock.cellar.casks[3..].map(cask => cask.volume()) == [3950, 10_000]
@@ -28,13 +27,13 @@ test "a new cask is paid for, and filled from the one above" {
 }
 
 test "the stairs hold eight casks" {
-  var house = House { ..House(4), purse: 9999 }
+  var house = House { ..first_house(), purse: 9999 }
   for _ in 0..4 { expect house.play(:buy_cask(:chestnut, 10)) }
   expect not house.play(:buy_cask(:chestnut, 10))
 }
 
 test "work stops after twenty years, until the heir takes the keys" {
-  var house = House(4)
+  var house = first_house()
   expect not house.play(:take_keys)
   for _ in 0..7 { expect house.play(:work(usual, 3)) }
   expect (house.year(), house.stage) == (1921, Stage.handing_over)
@@ -44,7 +43,7 @@ test "work stops after twenty years, until the heir takes the keys" {
 }
 
 test "a house that sells nothing runs up interest, and is sold by the bank" {
-  var house = House(4), purses = List<Int>()
+  var house = first_house(), purses = List<Int>()
   while house.play(:work(Plan { bottles: 0, grapes: :plain, most_must: 0 }, 1)) {
     purses.push(house.purse)
   }
@@ -54,13 +53,7 @@ test "a house that sells nothing runs up interest, and is sold by the bank" {
 }
 
 test "the bank lends its limit, and not a lira more" {
-  expect not House(4).is_ruined_by(-1800) and House(4).is_ruined_by(-1801)
-}
-
-fn house_in(year: Year) -> House {
-  var house = House(4)
-  while house.year() < year { _ = house.play(:work(usual, 1)) }
-  house
+  expect not first_house().is_ruined_by(-1800) and first_house().is_ruined_by(-1801)
 }
 
 fn fills(house: House, plan: Plan) -> List<Order> { house.outcome_of(plan).entry.filled }
@@ -96,21 +89,21 @@ test "a wish is granted once, in its own years, and never on credit" {
 }
 
 test "room costs 600 lire for 60 places, and is never bought on credit" {
-  var house = House(4)
+  var house = first_house()
   expect house.play(:add_room) and (house.purse, house.rack.room) == (0, 120)
   expect not house.play(:add_room)
-  expect not House { ..House(4), purse: 599 }.allows(:add_room)
+  expect not House { ..first_house(), purse: 599 }.allows(:add_room)
 }
 
 test "the rack grows to 300 places, and only under a keeper at work" {
-  var house = House { ..House(4), purse: 9999 }
+  var house = House { ..first_house(), purse: 9999 }
   while house.play(:add_room) {}
   expect (house.purse, house.rack.room) == (9999 - 2400, 300)
   expect not house_in(1921).allows(:add_room)
 }
 
 test "the purse that's foreseen has this year's weather, sales and order, and then fair years" {
-  var house = House(4)
+  var house = first_house()
   expect house.play(:work(Plan { ..usual, lay_down: 20 }, 2)) and house.weather() == :hail
   later = house.foreseen(usual.selling(1901, 20).selling(1902, 5))
 
@@ -121,7 +114,7 @@ test "the purse that's foreseen has this year's weather, sales and order, and th
 }
 
 test "an order that the routine fills in a later year is foreseen, once" {
-  later = House(4).foreseen(Plan { ..usual, bottles: 70 })
+  later = first_house().foreseen(Plan { ..usual, bottles: 70 })
   expect later.entries.filter(entry => entry.filled.has(:inn)).map(entry => entry.year) == [1903]
 }
 
@@ -134,7 +127,7 @@ fn level_and_score(house: House, at: Size) -> (Int, Int) {
 }
 
 test "a replaced cask's vinegar is as it was, and takes the new wood's taste from then on" {
-  var house = House(4)
+  var house = first_house()
   expect house.play(:replace_cask(2, :cherry, 25)) and house.purse == 195
   expect stairs_of(house) == [(60, Wood.oak), (40, :chestnut), (25, :cherry), (15, :mulberry)]
   expect level_and_score(house, 2) == (23_500, 464)
@@ -146,7 +139,7 @@ test "a replaced cask's vinegar is as it was, and takes the new wood's taste fro
 }
 
 test "a larger cask has its own tap, and is topped up by the year's work" {
-  var house = House(4)
+  var house = first_house()
   expect house.play(:replace_cask(3, :mulberry, 25)) and house.purse == 600 - 315
   expect level_and_score(house, 3) == (13_950, 556) and house.stock.cellar.casks[3].spare() == 7700
 
@@ -156,8 +149,8 @@ test "a larger cask has its own tap, and is topped up by the year's work" {
 }
 
 test "a cask that's too small for the vinegar is refused, but a smaller one that holds it isn't" {
-  var house = House(4)
-  expect not house.play(:replace_cask(3, :chestnut, 10)) and house == House(4)
+  var house = first_house()
+  expect not house.play(:replace_cask(3, :chestnut, 10)) and house == first_house()
 
   // The empty cask at the top can go all the way down, where it has nothing to bottle.
   expect house.play(:buy_cask(:chestnut, 60)) and house.play(:replace_cask(0, :chestnut, 10))
@@ -168,23 +161,22 @@ test "a cask that's too small for the vinegar is refused, but a smaller one that
 
 test "a cask is replaced only by a keeper at work, in the cooper's sizes, and never on credit" {
   move = Move.replace_cask(2, :cherry, 25)
-  expect House { ..House(4), purse: 405 }.allows(move)
-  expect not House { ..House(4), purse: 404 }.allows(move)
-  expect not House(4).allows(:replace_cask(2, :cherry, 26))
-  expect not House(4).allows(:replace_cask(4, :cherry, 25))
+  expect House { ..first_house(), purse: 405 }.allows(move)
+  expect not House { ..first_house(), purse: 404 }.allows(move)
+  expect not first_house().allows(:replace_cask(2, :cherry, 26))
+  expect not first_house().allows(:replace_cask(4, :cherry, 25))
 
   var house = house_in(1921)
   expect not house.play(move) and house.play(:take_keys) and house.play(move)
 }
 
-type StartYear = Int where 1901 <= it <= 2000
 type Place = Int where 0 <= it <= 8
 type SizeNumber = Int where 0 <= it <= 6
 type Step = year(Plan) | replace(Place, Wood, SizeNumber)
 
 // The model is written from the rules in README.md, and moves the new cask one step at a time.
 test "a replacement agrees with a plain model" (start: StartYear, steps: List<Step>) {
-  var house = House(4)
+  var house = first_house()
   for move in players.hoarding_moves(start, 2, 0) { expect house.play(move) }
   for step in steps {
     before = copy house
@@ -228,7 +220,7 @@ type CoopersJob = buy(Wood, SizeNumber) | replace(Place, Wood, SizeNumber)
 test "each keeper found the oldest cask as it was on the day of the keys, whatever came next" (
   keepers: List<(List<CoopersJob>, Plan)>,
 ) {
-  var house = House { ..House(4), purse: 1_000_000 }
+  var house = House { ..first_house(), purse: 1_000_000 }
   for (jobs, late_plan) in keepers {
     found = house.stock.taste_oldest().score()
     for job in jobs {

@@ -1,9 +1,10 @@
 import ./house { House }
+import ./houses { first_house, usual }
 import ./players
 import ./season { Bottles, Plan, Tap }
 
 fn after_twenty_years(bottles: Bottles, last_year: Plan) -> Legacy {
-  var house = House(4)
+  var house = first_house()
   for _ in 0..19 {
     _ = house.play(:work(Plan { bottles, grapes: :hillside }, 1))
   }
@@ -77,13 +78,13 @@ test "a careful player lasts the century, whatever the weather" {
 }
 
 test "a family that never changes the founder's ways is ruined in the end" {
-  var house = House(4)
-  while house.play(:work(season.founders_plan, 5)) or house.play(:take_keys) {}
+  var house = first_house()
+  while house.play(:work(usual, 5)) or house.play(:take_keys) {}
   expect house.stage == :ruined and house.year() > 1950
 }
 
 test "a keeper found the oldest cask as it was before any replacement" {
-  var house = House(4)
+  var house = first_house()
   expect house.play(:replace_cask(3, :chestnut, 40)) and house.play(:replace_cask(3, :chestnut, 25))
   expect house.stock.taste_oldest().score() == 464
   while house.play(:work(Plan { bottles: 45, grapes: :plain }, 5)) {}
@@ -91,12 +92,12 @@ test "a keeper found the oldest cask as it was before any replacement" {
 }
 
 test "an heir found the oldest cask as the parent left it, whenever either replaced one" {
-  var house = House(4)
+  var house = first_house()
   expect house.play(:replace_cask(2, :cherry, 25))
-  while house.play(:work(season.founders_plan, 5)) {}
+  while house.play(:work(usual, 5)) {}
   expect house.play(:take_keys)
-  if each(false, true) { expect house.play(:work(season.founders_plan, 1)) }
+  if each(false, true) { expect house.play(:work(usual, 1)) }
   expect house.play(:replace_cask(3, :cherry, 40))
-  while house.play(:work(season.founders_plan, 5)) {}
+  while house.play(:work(usual, 5)) {}
   expect house.legacies[1].score_found == house.legacies[0].score_left()
 }

@@ -1,19 +1,12 @@
 import ./hopes { Order, Wish }
+import ./houses { StartYear, house_in, laying, usual }
 import ./players
 
-const usual = season.founders_plan
-
-fn house_in(year: Int, seed: Int) -> House {
-  var house = House(seed)
-  while house.year() < year { _ = house.play(:work(usual, 1)) }
-  house
-}
-
 test "a lull ends at an order, a wish, hail or a handover" {
-  expect quiet_years(house_in(1901, 2), usual) == 2
-  expect quiet_years(house_in(1906, 2), usual) == 1
-  expect quiet_years(house_in(1901, 12), usual) == 1
-  expect quiet_years(house_in(1920, 2), usual) == 1
+  expect quiet_years(house_in(1901, seed: 2), usual) == 2
+  expect quiet_years(house_in(1906, seed: 2), usual) == 1
+  expect quiet_years(house_in(1901, seed: 12), usual) == 1
+  expect quiet_years(house_in(1920, seed: 2), usual) == 1
 }
 
 test "a lull ends before a year that would close in debt" {
@@ -21,7 +14,7 @@ test "a lull ends before a year that would close in debt" {
 }
 
 test "a lull ends when the oldest cask loses its seal" {
-  var house = house_in(1907, 2)
+  var house = house_in(1907, seed: 2)
   expect house.play(:grant(:roof))
   expect quiet_years(house, usual) == 5
 
@@ -32,28 +25,24 @@ test "a lull ends when the oldest cask loses its seal" {
 }
 
 test "a lull ends when the rack has just become full, but not because it still is" {
-  laying = Plan { ..usual, lay_down: 30 }
-  expect (quiet_years(house_in(1909, 4), usual), quiet_years(house_in(1909, 4), laying)) == (3, 2)
+  expect (quiet_years(house_in(1909), usual), quiet_years(house_in(1909), laying(30))) == (3, 2)
 
-  var house = house_in(1907, 2)
-  expect house.play(:grant(:roof))
-    and house.play(:work(Plan { ..laying, bottles: 60, lay_down: 60 }, 1))
-  expect house.rack.free_places() == 0 and quiet_years(house, laying) == 4
+  var house = house_in(1907, seed: 2)
+  expect house.play(:grant(:roof)) and house.play(:work(Plan { ..laying(60), bottles: 60 }, 1))
+  expect house.rack.free_places() == 0 and quiet_years(house, laying(30)) == 4
 
   // It has room again after a sale, and then fills in the second year.
-  expect quiet_years(house, laying.selling(1907, 40)) == 2
+  expect quiet_years(house, laying(30).selling(1907, 40)) == 2
 }
 
 test "a lull ends at a change of prices only if the rack then holds a bottle" {
-  expect quiet_years(house_in(1914, 4), usual) == 2
-  expect quiet_years(house_in(1914, 4), Plan { ..usual, lay_down: 1 }) == 1
+  expect quiet_years(house_in(1914), usual) == 2
+  expect quiet_years(house_in(1914), laying(1)) == 1
 
-  var house = house_in(1913, 4)
-  expect house.play(:work(Plan { ..usual, lay_down: 1 }, 1))
+  var house = house_in(1913)
+  expect house.play(:work(laying(1), 1))
   expect (quiet_years(house, usual), quiet_years(house, usual.selling(1913, 1))) == (1, 2)
 }
-
-type StartYear = Int where 1901 <= it <= 2000
 
 test "Work on is the plan and then its routine, and skips no year that needed the keeper" (
   seed: u8,

@@ -1,15 +1,9 @@
+import ./houses { after, first_house, usual }
 import ./players
+import ./saved { first_seed }
 import ./season { Bottles, Tap }
 
-const usual = season.founders_plan
-
 fn plan_of(bottles: Bottles, lay_down: Bottles) -> Plan { Plan { ..usual, bottles, lay_down } }
-
-fn after(plans: [Plan]) -> House {
-  var house = House(4)
-  for plan in plans { expect house.play(:work(plan, 1)) }
-  house
-}
 
 // The year and the bottles of each lot that's offered for the inn's order.
 fn offered(house: House, plan: Plan) -> List<(Int, Int)> {
@@ -58,7 +52,7 @@ test "the offer allows for the fresh bottles that its own sales make room for" {
 }
 
 test "making room costs nothing if the buyer wouldn't take the fresh bottles" {
-  var house = House(4)
+  var house = first_house()
   expect house.play(:add_room) and house.play(:work(plan_of(100, 80), 1))
   expect house.play(:work(plan_of(100, 0), 2)) and house.stock.taste_oldest().seal() == :kitchen
   expect house.outcome_of(plan_of(60, 60)).entry.laid_down == 40
@@ -76,8 +70,8 @@ test "the offer is what adding one bottle at a time would come to" (
   tap: Few,
   sold: (Lead, Few),
 ) {
-  var house = House(4)
-  for move in players.careful_moves(4, max(order.year - 4, 1901)) { _ = house.play(move) }
+  var house = first_house()
+  for move in players.careful_moves(first_seed, max(order.year - 4, 1901)) { _ = house.play(move) }
   for (more, laid) in earlier {
     _ = house.play(:take_keys)
     _ = house.play(:work(plan_of(laid + more, 10 + laid), 1))

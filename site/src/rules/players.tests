@@ -3,6 +3,7 @@ import ./cask { Liters }
 import ./grapes { Vineyard }
 import ./hopes { Wish }
 import ./house { House, Move, cask_price }
+import ./houses { first_house }
 import ./season { Bottles, Plan, Tap }
 import ./woods { Wood }
 
@@ -43,26 +44,26 @@ fn careful_plan(house: House) -> Plan {
     Vineyard.old_vines
   }
 
-  usual = Plan {
+  routine = Plan {
     bottles: if house.year() < 1975 { 45 } else { 22 },
     grapes: vineyard,
     most_must: if house.weather() is :hail { 0 } else { season.to_the_brim },
   }
 
-  order = house.open_orders().first() else return usual
+  order = house.open_orders().first() else return routine
   for at in 0..house.stock.cellar.foot() {
     bottles = min(order.bottles, 70)
-    plan = Plan { ..usual, bottles, tap: Tap { at, bottles: order.bottles - bottles } }
+    plan = Plan { ..routine, bottles, tap: Tap { at, bottles: order.bottles - bottles } }
     if not house.outcome_of(plan).entry.filled.is_empty() { return plan }
   }
 
-  usual
+  routine
 }
 
 // The careful player, who also lays down `lay_down` more bottles a year and sells `sell` from every
 // lot. Room for them is bought as it's needed, and the family goes without its wishes.
 pub fn hoarding_moves(until: Int, lay_down: Bottles, sell: Bottles) -> List<Move> {
-  var house = House(4), moves = List<Move>()
+  var house = first_house(), moves = List<Move>()
   while house.year() < until {
     move = match careful_move(house) {
       _ if house.rack.free_places() < lay_down and house.allows(:add_room) => Move.add_room

@@ -1,20 +1,8 @@
 import ./house { House }
+import ./houses { StartYear, after, first_house, laying, usual }
 import ./players
+import ./saved { first_seed }
 import ./season { Bottles, Plan, Tap }
-
-const usual = season.founders_plan
-
-fn laying(lay_down: Bottles) -> Plan { Plan { ..usual, lay_down } }
-
-fn selling(plan: Plan, lots: List<(Year, Bottles)>) -> Plan {
-  Plan { ..plan, from_rack: Map.of_pairs(lots) }
-}
-
-fn after(plans: [Plan]) -> House {
-  var house = House(4)
-  for plan in plans { expect house.play(:work(plan, 1)) }
-  house
-}
 
 fn lots_in(house: House) -> List<(Int, Int)> {
   house.rack.lots.map(lot => (lot.batch.year, Int(lot.bottles)))
@@ -58,39 +46,38 @@ test "a bottle that's being laid down counts toward no order" {
 }
 
 test "fresh and racked bottles fill an order together, and the sale isn't repeated" {
-  house = after([laying(20), laying(20), selling(usual, [(1901, 20), (1902, 5)])])
+  house = after([laying(20), laying(20), usual.selling(1901, 20).selling(1902, 5)])
   expect house.has_filled(:inn) and house.purse == 1800 and lots_in(house) == [(1902, 15)]
   expect house.stock.taste_oldest().score() == 557 and house.habit == usual
 }
 
 test "this year's sales from the rack make room for this year's lot" {
-  house = after([laying(25), laying(25), selling(laying(25), [(1901, 5)])])
+  house = after([laying(25), laying(25), laying(25).selling(1901, 5)])
   expect lots_in(house) == [(1901, 20), (1902, 25), (1903, 15)] and house.purse == 400
 }
 
 test "a lot sells no more than it has, and not in the year that it's laid down" {
-  house = after([laying(20), selling(laying(7), [(1900, 3), (1901, 1000), (1902, 7)])])
+  house = after([laying(20), laying(7).selling(1900, 3).selling(1901, 1000).selling(1902, 7)])
   expect last_sales(house) == [(38, 20), (20, 20)] and lots_in(house) == [(1902, 7)]
 }
 
 test "the heir inherits a lot as it was bottled, and sells it at the price of the day" {
   var house = after([laying(20)] + List.filled(19, usual))
   expect (house.purse, house.legacies[0].bottles) == (6860, 880)
-  expect house.play(:take_keys) and house.play(:work(selling(usual, [(1901, 19)]), 1))
+  expect house.play(:take_keys) and house.play(:work(usual.selling(1901, 19), 1))
   expect last_sales(house) == [(45, 23), (19, 23)] and house.purse == 7494
   expect house.rack.lots == [Lot { batch: after([usual]).entries[0].batches[0], bottles: 1 }]
 }
 
 type Few = Int where 0 <= it <= 120
 type Ago = Int where 0 <= it <= 4
-type StartYear = Int where 1901 <= it <= 2000
 type Step = year(draw: Few, tap: Few, lay_down: Few, sell: List<(Ago, Few)>) | room
 
 // The model keeps a batch for each single bottle. It takes a year's batches from the same plan
 // without the rack, and is written from the rules in README.md.
 test "the rack agrees with a plain pile of bottles" (start: StartYear, steps: List<Step>) {
-  var house = House(4), pile = List<Batch>(), room = 60
-  for move in players.careful_moves(4, start) { expect house.play(move) }
+  var house = first_house(), pile = List<Batch>(), room = 60
+  for move in players.careful_moves(first_seed, start) { expect house.play(move) }
   for step in steps {
     _ = house.play(:take_keys)
     if house.stage is not :working { return }
@@ -106,7 +93,7 @@ test "the rack agrees with a plain pile of bottles" (start: StartYear, steps: Li
       :year(draw, tap, lay_down, sell) => {
         plain = Plan { bottles: draw, grapes: :hillside, tap: Tap { at: 2, bottles: tap } }
         asked = sell.map(((ago, bottles)) => (now - ago, Bottles(bottles)))
-        plan = selling(Plan { ..plain, lay_down }, asked)
+        plan = Plan { ..plain, lay_down, from_rack: Map.of_pairs(asked) }
         expect house.play(:work(plan, 1))
 
         var sold = List<Batch>()

@@ -56,15 +56,18 @@ fn describe(house: House) -> List<Text> {
   lines + house.entries.map(describe_year)
 }
 
+// It goes a line at a time, so that a failure shows the first line that differs.
+fn expect_as_recorded(found: [Text], record: Str) {
+  for i, line in record.lines() { expect found.get(i) == line }
+  expect found.size == record.lines().size
+}
+
 test "a fixed save from before the rack loads as the house that it always has" {
   (save, record) =
     each((century, century_record), (ruined, ruined_record), (unfinished, unfinished_record))
   house = load(save).replay().house
   expect house.rack.lots.is_empty() and house.rack.room == 60 and house.habit.lay_down == 0
-
-  found = describe(house)
-  for i, line in record.lines() { expect found.get(i) == line }
-  expect found.size == record.lines().size
+  expect_as_recorded(describe(house), record)
 }
 
 fn describe_rack(house: House) -> List<Text> {
@@ -77,16 +80,14 @@ fn describe_rack(house: House) -> List<Text> {
 
 test "a fixed save that uses the rack loads as the house that it always has" {
   Replay { house, refused } = load(racked).replay()
-  found = describe(house) + describe_rack(house)
-  for i, line in racked_record.lines() { expect found.get(i) == line }
-  expect found.size == racked_record.lines().size and refused == 0
+  expect refused == 0
+  expect_as_recorded(describe(house) + describe_rack(house), racked_record)
 }
 
 test "a fixed save that replaces casks loads as the house that it always has" {
   Replay { house, refused } = load(replaced).replay()
-  found = describe(house) + describe_rack(house)
-  for i, line in replaced_record.lines() { expect found.get(i) == line }
-  expect found.size == replaced_record.lines().size and refused == 0
+  expect refused == 0
+  expect_as_recorded(describe(house) + describe_rack(house), replaced_record)
 }
 
 test "the fixed saves have no refused move, and use every wood, size, grape, seal and hope" {
