@@ -2,6 +2,7 @@ import random
 import test_tabs { BoundingBox, css, open_tab }
 import ./rules/house { Move }
 import ./rules/players
+import ./views/controls { draw, from_lot, must, tap_the_oak }
 import ./views/games
 
 with test_tabs
@@ -46,8 +47,8 @@ test "the page fits a phone, where the must's slider still follows the draw" {
     expect not tab.overflows_horizontally(css("html"))
   }
 
-  tab.type("Bottles from the oldest cask", "85")
-  expect tab.value("Must for the top cask") == "26"
+  tab.type(draw, "85")
+  expect tab.value(must) == "26"
 }
 
 test "a phone names each cask's wood, and has the plan directly below the cellar" {
@@ -68,7 +69,7 @@ test "a century's worth of lots fits a phone, where the oldest can still be sold
   tab.resize(360, 740)
   expect (tab.count(css(".lot")), tab.count(css(".racked"))) == (99, 297)
   expect not tab.overflows_horizontally(css("html"))
-  tab.type("Bottles to sell from the lot of 1901", "3")
+  tab.type(from_lot(1901), "3")
   expect tab.texts(css(".reckoning dt")).has("3 Red seal of 1901 at ₤27")
   tab.click("Sell every lot")
   expect tab.texts(css(".from-rack b")) == List.filled(99, "3 of 3")
@@ -81,7 +82,7 @@ test "random play never breaks the page, early on or around a handover" {
 
 test "random play never breaks a page that has lots to sell and an order to fill" {
   set_time_limit(120s)
-  games.open_after(games.laying([25, 25])).run_random_steps(60)
+  games.open_after(games.years_laying_down([25, 25])).run_random_steps(60)
 }
 
 test "no screen keeps a tooltip where the keyboard can't reach it" {
@@ -132,7 +133,7 @@ fn is_in_window(box: BoundingBox, height: Int) -> Bool {
 test "in a short window, scrolling brings a tall plan's buttons into view" {
   tab = open_tab("/")
   tab.resize(1366, 650)
-  tab.type("Tap a younger cask", "Also tap the 60 L oak (Pickling)")
+  tap_the_oak(tab)
   tab.scroll_by(css(".masthead"), 0.0, 150.0)
   expect tab.bounding_boxes(css(".proceed button")).map(box => is_in_window(box, 650))
     == [true, true]
@@ -145,13 +146,11 @@ test "in any window, a paper that fits stays in view, and a taller one scrolls t
   kind = each(Paper.all)
   tab = match kind {
     :plain | :tapped => open_tab("/")
-    :lots => games.open_after(games.laying(List.filled(10, 3)))
+    :lots => games.open_after(games.years_laying_down(List.filled(10, 3)))
     :farewell => games.open_in(1921)
   }
 
-  if kind is :tapped | :lots {
-    tab.type("Tap a younger cask", "Also tap the 60 L oak (Pickling)")
-  }
+  if kind is :tapped | :lots { tap_the_oak(tab) }
 
   for (width, height) in [(1366, 650), (1000, 320), (1920, 1200), (1280, 720), (1100, 500)] {
     tab.resize(width, height)
@@ -178,7 +177,7 @@ test "a plan that outgrows the window partway down the page still shows its butt
   tab.resize(1366, 650)
   tab.scroll_by(css(".masthead"), 0.0, 300.0)
   expect tab.bounding_box(css(".paper")).y == 10.0
-  tab.type("Tap a younger cask", "Also tap the 60 L oak (Pickling)")
+  tap_the_oak(tab)
   tab.scroll_by(css(".reckoning"), 0.0, 51.0)
   expect tab.bounding_boxes(css(".proceed button")).all(box => is_in_window(box, 650))
 }

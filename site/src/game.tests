@@ -1,6 +1,7 @@
 import json
 import test_tabs { css }
 import ./rules/season { Tap }
+import ./views/controls { draw, from_lot, lay_down, must, tap_the_oak }
 import ./views/games
 
 with test_tabs
@@ -43,20 +44,20 @@ test "a new game replaces a damaged save, whose text is kept" {
 
 test "taking back a cask keeps the planned draw, but takes out a tap whose cask may have moved" {
   tab = games.open_in(1901)
-  tab.type("Bottles from the oldest cask", "12")
+  tab.type(draw, "12")
   for button in ["Buy a cask", "Buy for ₤315"] { tab.click(button) }
   tab.type("Tap a younger cask", "Also tap the 25 L chestnut (Kitchen)")
   tab.click("Undo")
-  expect tab.value("Bottles from the oldest cask") == "12"
+  expect tab.value(draw) == "12"
   expect tab.value("Tap a younger cask") == ""
 }
 
 test "whatever is done and then undone, the plan is as it was" {
   tab = games.open_in(1907)
-  tab.type("Bottles from the oldest cask", "12")
+  tab.type(draw, "12")
   tab.type("Tap a younger cask", "Also tap the 25 L chestnut (Kitchen)")
   tab.click(css("input[value=old_vines]"))
-  tab.type("Must for the top cask", "3")
+  tab.type(must, "3")
 
   steps: List<List<Text>> = [["Work the year"], ["Pay ₤800"], ["Buy a cask", "Buy for ₤315"]]
   done: List<Size> = each([0], [1], [2], [0, 1], [1, 0], [0, 2], [2, 0])
@@ -183,11 +184,11 @@ test "looking for damage before a move loses none of the moves that full storage
 
 test "a game is saved as just its seed and its moves, in the text that it always has been" {
   tab = games.open_in(1901)
-  tab.type("Bottles to lay down", "20")
+  tab.type(lay_down, "20")
   tab.click("Work the year")
-  tab.type("Tap a younger cask", "Also tap the 60 L oak (Pickling)")
-  tab.type("Must for the top cask", "3")
-  tab.type("Bottles to sell from the lot of 1901", "5")
+  tap_the_oak(tab)
+  tab.type(must, "3")
+  tab.type(from_lot(1901), "5")
   for button in ["Work the year", "Add 60 places for ₤600"] { tab.click(button) }
   expect tab.texts(css(".year, .purse, .stored"))
     == ["1903", "₤235", "35 of its 120 places are taken."]

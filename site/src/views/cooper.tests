@@ -1,4 +1,5 @@
 import test_tabs { BrowserTab, css, open_tab }
+import ./controls { choose_replacement, draw, lay_down, tap_the_oak, younger_draw }
 import ./games
 
 with test_tabs
@@ -27,7 +28,7 @@ test "a cask that costs too much can't be bought, and leaving costs nothing" {
 
 test "a new cask keeps the planned draw, but takes out a tap whose cask may have moved" {
   tab = open_tab("/")
-  tab.type("Bottles from the oldest cask", "12")
+  tab.type(draw, "12")
   tab.type("Tap a younger cask", "Also tap the 25 L chestnut (Kitchen)")
   tab.click("Buy a cask")
   tab.click("Buy for ₤315")
@@ -77,14 +78,6 @@ test "in any cellar, the cooper says where each size will stand and what it will
     }
 
     expect tab.has_text(css(".placing"), promise)
-  }
-}
-
-// Casks are numbered from 1 at the top, as they are on the page.
-fn choose_replacement(tab: BrowserTab, number: Int, wood: Wood, liters: Int) {
-  tab.click("Replace a cask")
-  for choice in ["cask-{number}", "{wood.name}", "{liters}"] {
-    tab.click(css("input[value='{choice}']"))
   }
 }
 
@@ -164,16 +157,16 @@ test "a cask can be replaced on full stairs, but not on credit" {
 
 test "a replacement keeps the plan but for its tap, can be undone, and is saved" {
   tab = open_tab("/")
-  tab.type("Bottles to lay down", "12")
-  tab.type("Tap a younger cask", "Also tap the 60 L oak (Pickling)")
+  tab.type(lay_down, "12")
+  tap_the_oak(tab)
   choose_replacement(tab, 3, :cherry, 25)
   tab.click("Replace for ₤405")
-  expect (tab.value("Bottles to lay down"), tab.value("Tap a younger cask")) == ("12", "")
+  expect (tab.value(lay_down), tab.value("Tap a younger cask")) == ("12", "")
 
   // Undo can move the casks too.
-  tab.type("Tap a younger cask", "Also tap the 60 L oak (Pickling)")
+  tap_the_oak(tab)
   tab.click("Undo")
-  expect (tab.value("Bottles to lay down"), tab.value("Tap a younger cask")) == ("12", "")
+  expect (tab.value(lay_down), tab.value("Tap a younger cask")) == ("12", "")
   expect tab.is_visible("Taste cask 3, the 25 L chestnut") and tab.texts(css(".purse")) == ["₤600"]
 
   choose_replacement(tab, 3, :cherry, 25)
@@ -235,11 +228,11 @@ test "in any cellar, the cooper says where a replacement will stand and which ca
 
 test "the forecast leaves out a younger cask's tap, but the plan keeps it if nothing is bought" {
   tab = open_tab("/")
-  tab.type("Bottles from the oldest cask", "60")
+  tab.type(draw, "60")
   is_tapped = each(false, true)
   if is_tapped {
-    tab.type("Tap a younger cask", "Also tap the 60 L oak (Pickling)")
-    tab.type("Bottles from that cask, this year only", "400")
+    tap_the_oak(tab)
+    tab.type(younger_draw, "400")
   }
 
   tab.click("Buy a cask")

@@ -1,11 +1,10 @@
 import random
 import test_tabs { BrowserTab, css, open_tab }
+import ./controls { draw, from_lot, lay_down, must, tap_the_oak, younger_draw }
 import ./games
 import ../rules/house { Move }
 
 with test_tabs
-
-const draw = "Bottles from the oldest cask"
 
 test "the reckoning follows the plan, and working the year makes it so" {
   tab = open_tab("/")
@@ -27,9 +26,9 @@ test "the reckoning follows the plan, and working the year makes it so" {
 
 test "a younger cask's bottles get their own grade, and neither a tap nor short must is repeated" {
   tab = open_tab("/")
-  tab.type("Tap a younger cask", "Also tap the 60 L oak (Pickling)")
-  tab.type("Bottles from that cask, this year only", "100")
-  tab.type("Must for the top cask", "2")
+  tap_the_oak(tab)
+  tab.type(younger_draw, "100")
+  tab.type(must, "2")
   expect tab.texts(css(".reckoning dt"))[..2] == ["45 Red seal at ₤20", "100 Pickling at ₤2"]
   expect tab.texts(css(".reckoning dd")) == ["+₤900", "+₤200", "−₤44", "−₤300", "₤1,356"]
   tab.click("Work the year")
@@ -108,8 +107,6 @@ test "whatever came before, the page shows the year that's worked and the routin
   expect draws.last() == Int(house.habit.bottles) and grapes == [house.habit.grapes]
 }
 
-const lay_down = "Bottles to lay down"
-
 test "bottles that are laid down aren't in the reckoning, and the number carries over" {
   tab = open_tab("/")
   tab.type(lay_down, "20")
@@ -122,7 +119,7 @@ test "bottles that are laid down aren't in the reckoning, and the number carries
 }
 
 test "the plan says why fewer are laid down than it asks" {
-  tab = games.open_after(games.laying([25, 25]))
+  tab = games.open_after(games.years_laying_down([25, 25]))
   later = "Later years will lay down up to 25."
   expect tab.texts(css(".slider b")).last() == "10 of 25"
   expect tab.texts(css(".why"))
@@ -136,10 +133,8 @@ test "the plan says why fewer are laid down than it asks" {
     == ["The rack has room for none, so 45 bottles will be sold. {later}"]
 }
 
-fn from_lot(year: Int) -> Text { "Bottles to sell from the lot of {year}" }
-
 test "selling from the rack makes room, and Undo brings back the rack and that plan" {
-  tab = games.open_after(games.laying([25, 25]))
+  tab = games.open_after(games.years_laying_down([25, 25]))
   expect tab.texts(css(".reckoning dt"))[0] == "35 Red seal at ₤20"
   expect tab.texts(css(".total dd")) == ["₤400"]
 
@@ -158,8 +153,9 @@ test "selling from the rack makes room, and Undo brings back the rack and that p
 
 test "the reckoning lists each lot at this year's price for its own seal" {
   greedy = Plan { ..season.founders_plan, bottles: 100 }
-  moves = games.laying([10]) + [:work(greedy, 5), :work(Plan { ..greedy, lay_down: 8 }, 1)]
-  tab = games.open_after(moves + games.laying(List.filled(7, 0)))
+  moves =
+    games.years_laying_down([10]) + [:work(greedy, 5), :work(Plan { ..greedy, lay_down: 8 }, 1)]
+  tab = games.open_after(moves + games.years_laying_down(List.filled(7, 0)))
   expect tab.texts(css(".from-rack span:first-child:not(.seal)"))[0] == "1901 Red seal 55.6, at ₤16"
   tab.type(from_lot(1907), "8")
   tab.type(from_lot(1901), "3")
@@ -186,7 +182,7 @@ test "Work on stops at a full rack, and at new prices for a racked bottle" {
 }
 
 test "one press plans to sell every lot, and another to sell none" {
-  tab = games.open_after(games.laying(List.filled(18, 3)))
+  tab = games.open_after(games.years_laying_down(List.filled(18, 3)))
   expect tab.texts(css(".total dd")) == ["₤5,672"]
   tab.click("Sell every lot")
   expect tab.texts(css(".from-rack b")) == List.filled(18, "3 of 3")
@@ -196,9 +192,9 @@ test "one press plans to sell every lot, and another to sell none" {
 }
 
 test "selling every lot or none leaves the rest of the plan alone, and is for this year only" {
-  tab = games.open_after(games.laying([20, 7]))
-  tab.type("Tap a younger cask", "Also tap the 60 L oak (Pickling)")
-  tab.type("Must for the top cask", "2")
+  tab = games.open_after(games.years_laying_down([20, 7]))
+  tap_the_oak(tab)
+  tab.type(must, "2")
   tab.type(from_lot(1901), "5")
   tab.click("Sell none")
   expect tab.texts(css(".slider b")) == ["45", "20", "2.0 L", "0 of 20", "0 of 7", "7"]
@@ -293,8 +289,8 @@ test "a draw that was given up is out of reach next year, but not once that year
 
 test "each slider reaches as far as there's anything to draw, buy or lay down" {
   tab = open_tab("/")
-  tab.type("Tap a younger cask", "Also tap the 60 L oak (Pickling)")
-  sliders = [draw, "Bottles from that cask, this year only", "Must for the top cask", lay_down]
+  tap_the_oak(tab)
+  sliders = [draw, younger_draw, must, lay_down]
   expect sliders.map(slider => tab.attribute(slider, "max") else "") == ["102", "432", "14", "45"]
   expect tab.texts(css(".slider b")) == ["45", "20", "13.3 L", "0"]
 }

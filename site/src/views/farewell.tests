@@ -4,6 +4,7 @@ import ../rules/house { Move }
 import ../rules/players
 import ../rules/saved { Saved }
 import ../rules/season { Plan }
+import ./controls { draw }
 import ./games
 
 with test_tabs
@@ -33,13 +34,13 @@ test "the heir gets the very cellar that was left, and can't undo what led to it
 
 test "the bank warns before it sells the house, and the last move can be taken back" {
   tab = open_tab("/")
-  tab.type("Bottles from the oldest cask", "0")
+  tab.type(draw, "0")
   for _ in 0..4 { tab.click("Work the year") }
   expect tab.is_visible("That is past the bank's limit of ₤1,800. It will sell the house.")
   tab.click("Work the year")
   expect tab.is_visible("The bank sells the house") and tab.is_disabled("Buy a cask")
   tab.click("Take back the last move")
-  tab.type("Bottles from the oldest cask", "45")
+  tab.type(draw, "45")
   expect tab.is_visible("The bank lends up to ₤1,800, at 8% a year.")
 }
 
@@ -76,7 +77,7 @@ test "the question of the keys is withdrawn if another tab changes the cellar" {
 
   other = open_tab("/")
   other.click("Undo")
-  other.type("Bottles from the oldest cask", "100")
+  other.type(draw, "100")
   other.click("Work the year")
   expect not tab.is_visible("Hand it on") and not tab.is_disabled("Undo")
 }
@@ -91,13 +92,14 @@ test "beginning again in a tab that has missed forty years doesn't erase them" {
 }
 
 test "each farewell says what's left in the rack, and counts only that keeper's sales" {
-  elvira = games.laying([20]) + games.laying(List.filled(19, 0))
+  elvira = games.years_laying_down([20]) + games.years_laying_down(List.filled(19, 0))
   first = games.open_after(elvira)
   expect first.has_text(css(".deeds"), "sold 880 bottles")
   expect first.has_text(css(".deeds"), "₤6,860 in the purse. 20 bottles were left in the rack.")
   first.close()
 
-  tullio = [Move.take_keys, games.selling(1901, 19)] + games.laying(List.filled(19, 0))
+  tullio =
+    [Move.take_keys, games.year_selling(1901, 19)] + games.years_laying_down(List.filled(19, 0))
   tab = games.open_after(elvira + tullio)
   tab.click("The family")
   expect tab.has_text(css(".paper .deeds"), "sold 919 bottles")
@@ -107,7 +109,7 @@ test "each farewell says what's left in the rack, and counts only that keeper's 
 
 test "a full rack doesn't stay the bank's hand" {
   tab = games.open_after(
-    games.laying([45, 15]) + [:work(Plan { bottles: 0, grapes: :hillside }, 5)]
+    games.years_laying_down([45, 15]) + [:work(Plan { bottles: 0, grapes: :hillside }, 5)]
   )
   expect tab.is_visible("The bank sells the house") and tab.texts(css(".year")) == ["1907"]
   expect tab.has_text(css(".paper"), "₤1,800. 60 bottles were left in the rack.")

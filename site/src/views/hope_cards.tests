@@ -2,6 +2,7 @@ import test_tabs { css, wait }
 import ../rules/house { Move }
 import ../rules/saved { Saved }
 import ../rules/season { Plan }
+import ./controls { draw, lay_down }
 import ./games
 
 with test_tabs
@@ -9,7 +10,7 @@ with test_tabs
 test "an order's card says when the plan fills it, and the bonus is paid once" {
   tab = games.open_in(1903)
   expect tab.texts(css(".hope.open p")) == ["70 bottles, Red seal or better. +₤500"]
-  tab.type("Bottles from the oldest cask", "70")
+  tab.type(draw, "70")
   expect tab.texts(css(".hope.open p")) == ["This plan fills the order, for ₤500 extra."]
   expect tab.texts(css(".reckoning dd"))[..2] == ["+₤1,400", "+₤500"]
   tab.click("Work the year")
@@ -60,8 +61,8 @@ test "however a keeper's time ends, each of the five hopes has been met or misse
 }
 
 test "an order's card offers the bottles that the plan lacks, for this year only" {
-  tab = games.open_after(games.laying([20, 20]))
-  tab.type("Bottles to lay down", "0")
+  tab = games.open_after(games.years_laying_down([20, 20]))
+  tab.type(lay_down, "0")
   expect tab.texts(css(".offered")) == ["20 of 1901 (55.6) and 5 of 1902 (55.8)"]
   tab.click("Add 25 from the rack")
   expect tab.texts(css(".hope.open p")) == ["This plan fills the order, for ₤500 extra."]
@@ -79,13 +80,13 @@ test "an order's card offers the bottles that the plan lacks, for this year only
 
 test "an order's card offers nothing from an empty rack, or before the order is open" {
   tab = games.open_in(1903)
-  tab.type("Bottles from the oldest cask", "70")
-  tab.type("Bottles to lay down", "1")
+  tab.type(draw, "70")
+  tab.type(lay_down, "1")
   expect tab.texts(css(".hope.open p")) == ["70 bottles, Red seal or better. +₤500"]
   expect tab.texts(css(".total dd")) == ["₤2,005"]
 
-  early = games.open_after(games.laying([30]))
-  early.type("Bottles to lay down", "0")
+  early = games.open_after(games.years_laying_down([30]))
+  early.type(lay_down, "0")
   expect early.count(css(".offered")) == 0
 }
 
@@ -94,8 +95,8 @@ test "an offer from many lots names the first three, and counts the rest" {
   sparing = Plan { bottles: 35, grapes: :hillside }
   saving = Move.work(Plan { ..sparing, lay_down: 4 }, 3)
   tab = games.open_after([:buy_cask(:cherry, 10), :work(sparing, 5), saving, saving])
-  tab.type("Bottles to lay down", "0")
-  tab.type("Bottles from the oldest cask", "12")
+  tab.type(lay_down, "0")
+  tab.type(draw, "12")
   expect tab.is_visible("Add 18 from the rack")
   expect tab.has_text(css(".offered"), ") and 6 from 2 other lots")
 }

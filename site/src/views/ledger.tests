@@ -51,7 +51,7 @@ test "a harvest that was followed in one game isn't followed in the next" {
 }
 
 test "the ledger counts the rack's vinegar as bottled, and gives the bottles sold and racked" {
-  tab = games.open_after(games.laying([20]) + [games.selling(1901, 3)])
+  tab = games.open_after(games.years_laying_down([20]) + [games.year_selling(1901, 3)])
   tab.click("The ledger")
   expect tab.has_text(css(".totals"), " 54,000 ml was bottled")
   expect tab.has_text(css(".bottles"), "has sold 73 bottles, and has 17 still in the rack.")

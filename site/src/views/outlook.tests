@@ -1,11 +1,10 @@
 import test_tabs { BrowserTab, css, open_tab }
 import ../rules/house { Move }
 import ../rules/season { Plan }
+import ./controls { draw, lay_down }
 import ./games
 
 with test_tabs
-
-const draw = "Bottles from the oldest cask"
 
 test "the long view says where each draw leads" {
   tab = open_tab("/")
@@ -55,20 +54,20 @@ fn prospects(tab: BrowserTab) -> Text {
 test "the long view gives the purse when the keeper's time ends, or the year of ruin" {
   tab = open_tab("/")
   expect prospects(tab) == "Elvira leaves ₤7,190 in the purse in 1921."
-  tab.type("Bottles to lay down", "20")
+  tab.type(lay_down, "20")
   expect prospects(tab) == "Elvira leaves ₤5,990 in the purse in 1921."
 
   // The rack changes no cask, so no other line is drawn.
   expect tab.texts(css(".legend li")) == ["Keeping to this plan", "Elvira's aim"]
 
-  tab.type("Bottles to lay down", "0")
+  tab.type(lay_down, "0")
   tab.type(draw, "10")
   expect prospects(tab) == "the bank sells the house after the work of 1908."
 }
 
 test "in a keeper's last year, the long view is the reckoning, even if that's a debt" {
   idle = Move.work(Plan { bottles: 0, grapes: :old_vines }, 1)
-  tab = games.open_after(games.laying(List.filled(11, 0)) + List.filled(8, idle))
+  tab = games.open_after(games.years_laying_down(List.filled(11, 0)) + List.filled(8, idle))
   tab.type(draw, "0")
   debt = tab.texts(css(".total dd"))[0].strip_prefix("−") else panic("it isn't in debt")
   expect prospects(tab) == "Elvira leaves a debt of {debt} in 1921."

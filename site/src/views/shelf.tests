@@ -5,8 +5,10 @@ import ./games
 with test_tabs
 
 test "the shelf says when each of a batch's bottles sold, and at that year's price" {
-  moves = games.laying([20]) + [games.selling(1901, 5)] + games.laying(List.filled(12, 0))
-  tab = games.open_after(moves + [games.selling(1901, 8)])
+  moves = games.years_laying_down([20])
+    + [games.year_selling(1901, 5)]
+    + games.years_laying_down(List.filled(12, 0))
+  tab = games.open_after(moves + [games.year_selling(1901, 8)])
   tab.click("Red seal of 1901")
   expect tab.texts(css(".fates li")) == [
     "25 sold in 1901 at ₤20 each",

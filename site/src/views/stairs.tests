@@ -1,5 +1,6 @@
 import test_tabs { css, open_tab, wait }
 import ../rules/cask
+import ./controls { draw, tap_the_oak, younger_draw }
 import ./games
 
 with test_tabs
@@ -17,10 +18,10 @@ test "the inherited casks stand from youngest to oldest, with a layer for each h
 
 test "each stream carries the draw, and what evaporated from the casks below it" {
   tab = open_tab("/")
-  tab.type("Bottles from the oldest cask", "20")
+  tab.type(draw, "20")
   expect tab.texts(css(".flow")) == ["2.0 L", "3.1 L", "4.6 L", "7.0 L", "8.8 L"]
   expect tab.texts(css(".batch")) == ["20 bottles"]
-  tab.type("Bottles from the oldest cask", "0")
+  tab.type(draw, "0")
   expect tab.texts(css(".flow")) == ["1.1 L", "2.6 L", "5.0 L", "6.8 L"]
   expect tab.count(css(".batch")) == 0
 }
@@ -48,8 +49,8 @@ test "working again while a year is being shown loses neither year" {
 
 test "a cask is drawn as full as it is, by area" {
   tab = open_tab("/")
-  tab.type("Tap a younger cask", "Also tap the 60 L oak (Pickling)")
-  tab.type("Bottles from that cask, this year only", "432")
+  tap_the_oak(tab)
+  tab.type(younger_draw, "432")
   tab.click("Work the year")
   wait(500ms)
 

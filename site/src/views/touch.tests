@@ -4,11 +4,10 @@ import test_tabs { BrowserTab, css, open_blank_tab }
 import ../rules/house { Move }
 import ../rules/saved { Saved }
 import ../rules/season { Plan, Tap }
+import ./controls { draw, from_lot, lay_down, must, tap_the_oak, younger_draw }
 import ./games
 
 with test_tabs
-
-const draw = "Bottles from the oldest cask"
 
 fn open_phone(moves: List<Move>) -> BrowserTab {
   tab = open_blank_tab()
@@ -42,23 +41,17 @@ test "a swipe from the draw's slider only scrolls, and a drag along it raises th
 }
 
 test "scrolling the list of lots plans no sale" {
-  tab = open_phone(games.laying(List.filled(10, 3)))
-  expect swipe(tab, "Bottles to sell from the lot of 1903", 0.75, 0.0, -200.0) > 100.0
+  tab = open_phone(games.years_laying_down(List.filled(10, 3)))
+  expect swipe(tab, from_lot(1903), 0.75, 0.0, -200.0) > 100.0
   expect tab.texts(css(".from-rack b")) == List.filled(10, "0 of 3")
 }
 
-const sliders: List<Text> = [
-  draw,
-  "Bottles from that cask, this year only",
-  "Must for the top cask",
-  "Bottles to sell from the lot of 1901",
-  "Bottles to lay down",
-]
+const sliders: List<Text> = [draw, younger_draw, must, from_lot(1901), lay_down]
 
 // A plan that has every kind of slider.
 fn open_whole_plan() -> BrowserTab {
-  tab = open_phone(games.laying([20]))
-  tab.type("Tap a younger cask", "Also tap the 60 L oak (Pickling)")
+  tab = open_phone(games.years_laying_down([20]))
+  tap_the_oak(tab)
   expect tab.count(css("input[type=range]")) == sliders.size
   tab
 }
