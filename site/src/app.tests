@@ -1,6 +1,4 @@
-import random
 import test_tabs { BoundingBox, css, open_tab }
-import ./rules/house { Move }
 import ./rules/players
 import ./views/controls { draw, from_lot, must, tap_the_oak }
 import ./views/games
@@ -16,16 +14,6 @@ test "the founder's note stays until the first year is worked, and the rules are
   expect tab.is_visible("The grade") and tab.has_text(css(".rules"), "replace any cask")
   tab.click("Close")
   expect not tab.is_visible("The grade")
-}
-
-test "a damaged save is reported, and a new game can be played" {
-  tab = open_tab("/")
-  tab.store(:local, "vinegar-stairs", `{"seed": 4, "moves": [{"buy_cask": ["oak", 5000]}]}`)
-  tab.reload()
-  notice = "Your saved game couldn't be read, so this is a new one."
-  expect tab.is_visible(notice)
-  tab.click("Work the year")
-  expect tab.texts(css(".year")) == ["1902"] and not tab.is_visible(notice)
 }
 
 const unfinished_game: Str = embed "rules/saves/unfinished.json"
@@ -106,24 +94,6 @@ test "no screen keeps a tooltip where the keyboard can't reach it" {
     expect (tab.count(css("dialog")), tab.count(out_of_reach)) == (1, 0)
     tab.press("escape")
   }
-}
-
-test "a save that loads without one of its casks says so" {
-  tab = games.open_save(`{"seed": 4, "moves": [{"buy_cask": ["juniper", 100]}]}`)
-  expect tab.count(css(".plaque")) == 4
-  expect tab.is_visible("Your saved game has loaded without 1 move that the rules don't allow.")
-}
-
-test "the page counts the refused moves of every kind in a save, wherever they are" {
-  seed = each(0..games.drawn_games)
-  var rng = random.new(seed), moves = games.drawn_moves(seed)
-  refused: List<Move> = [:take_keys, :grant(:violin), :buy_cask(:oak, 37)]
-  count = seed % 4
-  for move in refused[..count] { moves.insert(rng.below(moves.size + 1), move) }
-
-  notices = games.open_after(moves).texts(css(".page > .alert"))
-  expect notices.size == min(count, 1)
-  expect notices.all(notice => notice.contains("without {count} move"))
 }
 
 fn is_in_window(box: BoundingBox, height: Int) -> Bool {

@@ -21,3 +21,16 @@ pub fn choose_replacement(tab: BrowserTab, number: Int, wood: Wood, liters: Int)
     tab.click(css("input[value='{choice}']"))
   }
 }
+
+// Every way to change the game: a year in which it's offered, and the buttons to press.
+pub const changes: List<(Int, List<Text>)> = [
+  (1901, ["Work the year"]),
+  (1901, ["Work on to 1903"]),
+  (1901, ["Buy a cask", "Buy for ₤315"]),
+  (1901, ["Replace a cask", "Replace for ₤315"]),
+  (1901, ["Add 60 places for ₤600"]),
+  (1907, ["Pay ₤800"]),
+  (1902, ["Undo"]),
+  (1921, ["Give Tullio the keys", "Hand it on"]),
+  (1902, ["New game", "Begin again"]),
+]

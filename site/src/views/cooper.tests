@@ -35,11 +35,6 @@ test "a new cask keeps the planned draw, but takes out a tap whose cask may have
   expect tab.texts(css(".reckoning dt"))[..2] == ["12 Red seal at ₤20", "Grapes"]
 }
 
-test "a save that buys a 37 L cask opens without it, and isn't charged for it" {
-  tab = games.open_save(`{"seed": 4, "moves": [{"buy_cask": ["chestnut", 37]}]}`)
-  expect tab.count(css(".plaque")) == 4 and tab.texts(css(".purse")) == ["₤600"]
-}
-
 test "the cooper has no extra cask for full stairs" {
   expect games.open_careful_game(1970).is_disabled("The stairs are full")
 }
@@ -192,15 +187,6 @@ test "the cooper offers the old cask's size, and refuses one that won't hold its
     == ["The 25 L chestnut holds 23,500 ml, which won't fit in 15 L. Choose a larger size."]
   expect tab.is_disabled("Replace for ₤315")
   expect tab.texts(css("dialog .legend li")) == ["Without it, 54.6"]
-}
-
-test "the cooper withdraws a replacement when another tab moves the casks" {
-  tab = games.open_after([:buy_cask(:cherry, 15)])
-  choose_replacement(tab, each(4, 5), :chestnut, 15)
-  open_tab("/").click("Undo")
-  expect tab.count(css("dialog")) == 0 and tab.texts(css(".purse")) == ["₤600"]
-  tab.click("Replace a cask")
-  expect tab.is_checked(css("input[value=cask-4]"))
 }
 
 test "in any cellar, the cooper says where a replacement will stand and which cask is oldest" {

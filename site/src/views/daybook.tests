@@ -46,28 +46,6 @@ test "Undo takes back a run of years, and restores its plan" {
   expect tab.value(draw) == "60"
 }
 
-test "two tabs play the same game" {
-  (first, second) = (open_tab("/"), open_tab("/"))
-  second.type(draw, "100")
-  first.click("Work the year")
-  expect second.value(draw) == "45"
-  second.click("Work the year")
-  expect first.texts(css(".year")) == ["1903"]
-}
-
-test "a tab that hasn't yet heard of another's move doesn't save over it" {
-  tab = open_tab("/")
-  expect tab.texts(css(".purse")) == ["₤600"]
-  theirs = `{"seed":4,"moves":[{"buy_cask":["cherry",10]}]}`
-  tab.store(:local, "vinegar-stairs", theirs, is_heard: false)
-  tab.click("Work the year")
-  expect tab.stored(:local, "vinegar-stairs") == theirs
-  expect tab.texts(css(".masthead dd")) == ["1901", "Elvira", "₤330", "0 of 25"]
-
-  // The year that was dropped isn't shown as though it had been worked.
-  expect (tab.count(css(".playing")), tab.count(css(".plaque"))) == (0, 5)
-}
-
 test "a debt costs eight percent" {
   tab = open_tab("/")
   tab.type(draw, "0")

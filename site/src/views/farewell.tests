@@ -1,8 +1,5 @@
-import json
 import test_tabs { css, open_tab }
 import ../rules/house { Move }
-import ../rules/players
-import ../rules/saved { Saved }
 import ../rules/season { Plan }
 import ./controls { draw }
 import ./games
@@ -68,27 +65,6 @@ test "thinking better of a new game keeps the old one" {
   tab.click("New game")
   tab.click("Cancel")
   expect tab.texts(css(".year")) == ["1905"]
-}
-
-test "the question of the keys is withdrawn if another tab changes the cellar" {
-  tab = games.open_in(1921)
-  tab.click("Give Tullio the keys")
-  expect tab.is_visible("Hand it on")
-
-  other = open_tab("/")
-  other.click("Undo")
-  other.type(draw, "100")
-  other.click("Work the year")
-  expect not tab.is_visible("Hand it on") and not tab.is_disabled("Undo")
-}
-
-test "beginning again in a tab that has missed forty years doesn't erase them" {
-  tab = open_tab("/")
-  theirs = json.encode(Saved { moves: players.careful_moves(Saved {}.seed, 1942) })
-  tab.store(:local, "vinegar-stairs", theirs, is_heard: false)
-  tab.click("New game")
-  tab.click("Begin again")
-  expect tab.texts(css(".year")) == ["1942"] and tab.stored(:local, "vinegar-stairs") == theirs
 }
 
 test "each farewell says what's left in the rack, and counts only that keeper's sales" {

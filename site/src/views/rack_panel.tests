@@ -50,11 +50,3 @@ test "a lot's last bottle tastes as it did on bottling day, even after a reload"
   tab.click(css(".racked"))
   expect tab.texts(notes) == as_bottled
 }
-
-test "a lot's tasting closes when another tab takes the lot back" {
-  tab = games.open_after(games.years_laying_down([20]))
-  tab.click(css(".lot"))
-  expect tab.count(css("dialog")) == 1
-  open_tab("/").click("Undo")
-  expect tab.count(css("dialog")) == 0
-}

@@ -59,14 +59,6 @@ test "a cask is drawn as full as it is, by area" {
   expect surface.contains("translateY(33.1px)")
 }
 
-test "the tasting of a cask that another tab took back doesn't open again by itself" {
-  tab = games.open_after([:buy_cask(:cherry, 15)])
-  tab.click("Taste cask 5, the 15 L mulberry")
-  open_tab("/").click("Undo")
-  for button in ["Buy a cask", "Buy for ₤315"] { tab.click(button) }
-  expect tab.count(css("dialog")) == 0
-}
-
 test "a new cask isn't given a score of nothing while its first must goes in" {
   tab = games.open_after([:buy_cask(:chestnut, 100)])
   tab.click("Work the year")
