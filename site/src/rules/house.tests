@@ -214,6 +214,19 @@ test "a replacement agrees with a plain model" (start: StartYear, steps: List<St
   }
 }
 
+// A claim on House gives the score that each heir found, but not Elvira's.
+test "Elvira found the oldest cask as the game began, even if she replaced it at once" {
+  var house = first_house()
+  if each(false, true) {
+    expect house.play(:replace_cask(3, :chestnut, 40))
+    expect house.play(:replace_cask(3, :chestnut, 25))
+    expect house.stock.taste_oldest().score() == 464
+  }
+
+  while house.play(:work(Plan { bottles: 45, grapes: :plain }, 5)) {}
+  expect house.legacies[0].score_found == 556
+}
+
 type CoopersJob = buy(Wood, SizeNumber) | replace(Place, Wood, SizeNumber)
 
 // Each keeper has the cooper in on the first day, and ends with ten years of any plan.

@@ -18,7 +18,6 @@ const sparing = Plan { bottles: 30, grapes: :hillside }
 test "a keeper who sells sparingly earns the cellar's laurel" {
   left = after_twenty_years(30, sparing)
   expect (left.name(), left.laurels(), left.bottles) == ("Elvira the Austere", 1, 600)
-  expect left.score_found == 556
   expect not Legacy { ..left, purse: -1 }.is_well_kept()
 }
 
@@ -81,23 +80,4 @@ test "a family that never changes the founder's ways is ruined in the end" {
   var house = first_house()
   while house.play(:work(usual, 5)) or house.play(:take_keys) {}
   expect house.stage == :ruined and house.year() > 1950
-}
-
-test "a keeper found the oldest cask as it was before any replacement" {
-  var house = first_house()
-  expect house.play(:replace_cask(3, :chestnut, 40)) and house.play(:replace_cask(3, :chestnut, 25))
-  expect house.stock.taste_oldest().score() == 464
-  while house.play(:work(Plan { bottles: 45, grapes: :plain }, 5)) {}
-  expect house.legacies[0].score_found == 556
-}
-
-test "an heir found the oldest cask as the parent left it, whenever either replaced one" {
-  var house = first_house()
-  expect house.play(:replace_cask(2, :cherry, 25))
-  while house.play(:work(usual, 5)) {}
-  expect house.play(:take_keys)
-  if each(false, true) { expect house.play(:work(usual, 1)) }
-  expect house.play(:replace_cask(3, :cherry, 40))
-  while house.play(:work(usual, 5)) {}
-  expect house.legacies[1].score_found == house.legacies[0].score_left()
 }
