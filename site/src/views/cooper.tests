@@ -146,7 +146,9 @@ test "a cask can be replaced on full stairs, but not on credit" {
   tab.click(css("input[value=cherry]"))
   tab.click("Replace for ₤270")
   expect tab.texts(css(".purse")) == ["₤340"] and tab.count(css(".plaque")) == 8
-  tab.click("Taste cask 8, the 10 L cherry")
+
+  // A cask's button takes in its plaque, so the middle of a small one is on the stone between them.
+  tab.click(css("[aria-label='Taste cask 8, the 10 L cherry'] .barrel"))
   expect tab.has_text(css(".mixture"), "in 9,112 ml") and tab.has_text(css(".verdict"), "58.0")
 }
 
