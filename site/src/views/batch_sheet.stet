@@ -4,9 +4,16 @@ import ../rules/batches { Batch }
 import ../rules/calendar
 import ./sheet { Sheet }
 import ./tasting { TastingNotes }
+import ./while_chosen { WhileChosen }
 import ./words
 
-pub view BatchSheet(batch: Batch, on.close) {
+pub view ChosenBatch(edit chosen: Batch?) {
+  <WhileChosen chosen={edit @chosen}>
+    view sheet(batch) { <BatchSheet batch={batch} on.close={@chosen = none}/> }
+  </WhileChosen>
+}
+
+view BatchSheet(batch: Batch, on.close) {
   racked = game.house.rack.bottles_of(batch)
 
   <Sheet title="Bottled in {batch.year}" on.close={on.close()}>

@@ -20,7 +20,7 @@ header button { margin-inline-start: auto }
 }
 .lots p { grid-column: 1 / -1 }
 .lot { display: flex; align-items: center; justify-content: start; gap: 8px; padding: 2px }
-.lot svg { flex: none; width: 20px; height: 49px }
+.lot :global(svg) { flex: none; width: 20px; height: 49px }
 .lot span { display: grid; line-height: 1.25; text-align: start; white-space: nowrap }
 .lot small { color: var(--muted-foreground); font-size: 0.85rem }
 

@@ -2,10 +2,9 @@
 import icons { Icon }
 import ../game
 import ../rules/batches { Batch }
-import ../rules/calendar
 import ../rules/rack { Lot, bay_places, bay_price }
-import ./batch_sheet { BatchSheet }
-import ./bottle { Bottle }
+import ./batch_sheet { ChosenBatch }
+import ./bottle { SmallBottle }
 import ./words
 
 const places_across = 10
@@ -17,13 +16,6 @@ pub view RackPanel() {
 
   // The lot that each bottle belongs to, by its position among the lots.
   live places = List.filled_by(@lots.size, at => List.filled(@lots[at].bottles, at)).flatten()
-
-  // Another tab can sell the lot, or undo its year.
-  task close_tasting {
-    restart on game.current
-
-    @chosen = none
-  }
 
   <section class="panel rack" aria-label="The rack">
     <header>
@@ -60,7 +52,7 @@ pub view RackPanel() {
         for lot in @lots key lot.batch.year { <Tag lot={lot} on.choose={@chosen = lot.batch}/> }
       </div>
     </div>
-    if @chosen is some(batch) { <BatchSheet batch={batch} on.close={@chosen = none}/> }
+    <ChosenBatch chosen={edit @chosen}/>
   </section>
 }
 
@@ -89,12 +81,10 @@ view Bay(first: Size, places: List<Int>, lots: List<Lot>, on.choose: Int) {
 }
 
 view Tag(lot: Lot, on.choose) {
-  Batch { year, contents, tasting, .. } = lot.batch
+  Batch { year, tasting, .. } = lot.batch
 
   <button class="plain lot" data-tip="Taste it" on.click={on.choose()}>
-    <svg viewBox="-30 -146 60 147" aria-hidden="true">
-      <Bottle contents={contents} now={calendar.harvest_of(year)} seal={tasting.seal()}/>
-    </svg>
+    <SmallBottle batch={lot.batch}/>
     <span>
       <b>"Lot of {year}"</b>" "
       <small>"{lot.bottles.with_noun("bottle")} at {words.tenths(tasting.score())}"</small>

@@ -15,5 +15,5 @@ button {
   font-size: 0.8rem;
   text-align: center;
 }
-svg { width: 36px; height: 88px; transition: translate 0.15s }
-button:hover svg { translate: 0 -5px }
+button :global(svg) { width: 36px; height: 88px; transition: translate 0.15s }
+button:hover :global(svg) { translate: 0 -5px }

@@ -13,6 +13,7 @@ import ./room { Room }
 import ./sheet { Sheet }
 import ./steps { Step, scene_height, scene_width, steps_for }
 import ./tasting { TastingNotes }
+import ./while_chosen { WhileChosen }
 import ./words
 
 pub view Stairs() {
@@ -22,13 +23,6 @@ pub view Stairs() {
   live stock = playback.showing?.start else game.house.stock
   live casks = playback.showing?.cellar().casks else @stock.cellar.casks
   live places = steps_for(@stock.cellar.casks)
-
-  // After another tab's move, that place may have a different cask, or none.
-  task close_tasting {
-    restart on game.current
-
-    @tasted = none
-  }
 
   <section class="stairs" aria-label="The cellar">
     <svg viewBox="0 0 {scene_width} {scene_height}">
@@ -49,7 +43,9 @@ pub view Stairs() {
       }
     </svg>
     <div class="under-stairs"><CooperButton/><ReplaceButton/><Follower/></div>
-    if @tasted is some(at) { <CaskSheet at={at} on.close={@tasted = none}/> }
+    <WhileChosen chosen={edit @tasted}>
+      view sheet(at) { <CaskSheet at={at} on.close={@tasted = none}/> }
+    </WhileChosen>
   </section>
 }
 
