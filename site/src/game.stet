@@ -58,7 +58,7 @@ pub fn undo() {
 }
 
 // A cask that comes or goes moves the others, so the tap might be left in the wrong one.
-fn without_tap(planned: Plan) -> Plan { Plan { ..planned, tap: none } }
+pub fn without_tap(planned: Plan) -> Plan { Plan { ..planned, tap: none } }
 
 pub fn begin_again() {
   start_afresh()

@@ -5,7 +5,7 @@ import ../rules/cask { Cask }
 import ../rules/season { Stock }
 import ./barrel { Barrel, BarrelDefs }
 import ./bottle { BottleDefs }
-import ./cooper { CooperButton, ReplaceButton }
+import ./cooper { BuyButton, ReplaceButton }
 import ./layers
 import ./ledger { Follower }
 import ./pours { Pours }
@@ -42,7 +42,7 @@ pub view Stairs() {
         <Pours stock={@stock} pours={@stock.rehearse(game.plan)} current={none} places={@places}/>
       }
     </svg>
-    <div class="under-stairs"><CooperButton/><ReplaceButton/><Follower/></div>
+    <div class="under-stairs"><BuyButton/><ReplaceButton/><Follower/></div>
     <WhileChosen chosen={edit @tasted}>
       view sheet(at) { <CaskSheet at={at} on.close={@tasted = none}/> }
     </WhileChosen>
