@@ -1,6 +1,3 @@
-.slider { grid-template-columns: 1fr auto; align-items: baseline; gap: 0 8px; font-weight: 700 }
-.slider > span { grid-column: 1 }
-.slider b { grid-column: 2; font-size: 1.35rem; line-height: 1.2 }
 select { width: 100%; font-size: 0.95rem }
 
 legend { margin-bottom: 4px; padding: 0; font-weight: 700 }
@@ -11,8 +8,6 @@ legend { margin-bottom: 4px; padding: 0; font-weight: 700 }
 .every-lot { display: grid; grid-template-columns: 1fr 1fr; gap: 8px; margin-bottom: 6px }
 /* The fifth lot is cut through, to show that the list scrolls. */
 .lots { display: grid; gap: 2px; max-height: 13rem; padding-inline: 2px; overflow-y: auto }
-.lots .slider { font-size: 0.95rem; font-weight: 400 }
-.lots b { font-size: 1rem }
 
 .proceed { display: grid; grid-template-columns: 1fr 1fr; gap: 8px }
 .proceed button { min-height: 44px; padding-inline: 6px; font-weight: 700 }

@@ -7,8 +7,9 @@ import ../rules/lull
 import ../rules/season { Plan, Tap, bottles_in, to_the_brim }
 import ./choice { Choice }
 import ./reckoning { Reckoning }
+import ./routine_slider { Routine, RoutineSlider }
 import ./seal { SealTag }
-import ./track { Track }
+import ./slider { Slider }
 import ./words
 
 pub view Daybook() {
@@ -27,22 +28,22 @@ pub view Daybook() {
 
 view Draw() {
   live cellar = game.house.stock.cellar
-  live most = bottles_in(@cellar.casks[@cellar.foot()])
-  live bottles = game.house.stock.oldest_draw(game.plan)
-  live is_short = @bottles < game.plan.bottles
+  live draw = Routine {
+    asked: game.plan.bottles,
+    given: game.house.stock.oldest_draw(game.plan),
+    available: bottles_in(@cellar.casks[@cellar.foot()]),
+    last_year: game.house.habit.bottles,
+  }
 
   <RoutineSlider
     label="Bottles from the oldest cask"
-    asked={game.plan.bottles}
-    usual={game.house.habit.bottles}
-    available={@most}
-    reading={if @is_short { "{@bottles} of {game.plan.bottles}" } else { "{@bottles}" }}
+    routine={@draw}
     on.slide={game.revise(Plan { ..game.plan, bottles: value })}
   />
-  if @is_short {
+  if @draw.is_short() {
     <small>
       "The cask can spare no more this year. "
-      "Later years will draw up to {game.plan.bottles}, unless you change the draw."
+      "Later years will draw up to {@draw.asked}, unless you change the draw."
     </small>
   }
 }
@@ -133,89 +134,52 @@ view FromRack() {
     <div class="lots">
       for lot in game.house.rack.lots key lot.batch.year {
         (year, seal, sold) = (lot.batch.year, lot.batch.tasting.seal(), lot.sold_by(game.plan))
-        <label class="slider">
-          <span>
+        <Slider
+          label="Bottles to sell from the lot of {year}"
+          amount={sold}
+          most={lot.bottles}
+          reading="{sold} of {lot.bottles}"
+          is_compact={true}
+          on.slide={game.revise(game.plan.selling(year, value))}
+        >
+          view caption() {
             "{year} "<SealTag seal={seal}/>" {words.tenths(lot.batch.tasting.score())}, "
             "at {words.lire(books.bottle_price(seal, game.house.year()))}"
-          </span>
-          <b>"{sold} of {lot.bottles}"</b>
-          <Track
-            label="Bottles to sell from the lot of {year}"
-            amount={sold}
-            most={lot.bottles}
-            on.slide={game.revise(game.plan.selling(year, value))}
-          />
-        </label>
+          }
+        </Slider>
       }
     </div>
   </fieldset>
 }
 
 view LayDown() {
-  live drawn = game.house.stock.oldest_draw(game.plan)
-  live asked = game.plan.lay_down
-  live laid = game.outcome.entry.laid_down
+  live laying = Routine {
+    asked: game.plan.lay_down,
+    given: game.outcome.entry.laid_down,
+    available: game.house.stock.oldest_draw(game.plan),
+    last_year: game.house.habit.lay_down,
+  }
 
   <RoutineSlider
     label="Bottles to lay down"
-    asked={@asked}
-    usual={game.house.habit.lay_down}
-    available={@drawn}
-    reading={if @laid < @asked { "{@laid} of {@asked}" } else { "{@laid}" }}
+    routine={@laying}
     on.slide={game.revise(Plan { ..game.plan, lay_down: value })}
   />
-  if @laid < @asked {
+  if @laying.is_short() {
+    (laid, drawn) = (@laying.given, @laying.available)
     <small class="why">
-      if @laid == @drawn {
-        "The oldest cask gives {only(@drawn)} this year. "
+      if laid == drawn {
+        "The oldest cask gives {only(drawn)} this year. "
       } else {
-        "The rack has room for {only(@laid)}, so {(@drawn - @laid).with_noun("bottle")} will be sold. "
+        "The rack has room for {only(laid)}, so {(drawn - laid).with_noun("bottle")} will be sold. "
       }
-      "Later years will lay down up to {@asked}."
+      "Later years will lay down up to {@laying.asked}."
     </small>
   }
 }
 
 fn only(count: Int) -> Text {
   if count == 0 { "none" } else { "only {count}" }
-}
-
-// A number that carries over can be more than this year has available. Its slider then reaches that
-// far for the rest of the year, so that it can be moved down and back again.
-view RoutineSlider(
-  label: Str,
-  asked: Int,
-  usual: Int,
-  available: Int,
-  reading: Str,
-  on.slide: Int,
-) {
-  var most_unmet = 0
-
-  task forget {
-    restart on game.house.seed, game.house.year()
-
-    @most_unmet = 0
-  }
-
-  <Slider
-    label={label}
-    amount={asked}
-    most={max(max(available, asked), max(usual, @most_unmet))}
-    reading={reading}
-    on.slide={
-      if asked > available { @most_unmet = max(@most_unmet, asked) }
-      on.slide(value)
-    }
-  />
-}
-
-view Slider(label: Str, amount: Int, most: Int, reading: Str, on.slide: Int) {
-  <label class="slider">
-    <span>{label}</span>
-    <b>{reading}</b>
-    <Track label={label} amount={amount} most={most} on.slide={on.slide(value)}/>
-  </label>
 }
 
 view Proceed() {
