@@ -1,12 +1,13 @@
 import ../following
-import ./layers { Layer }
+import ../rules/vinegar { Harvest }
+import ./layers { Shade }
 
-// A rectangle in the color of a layer's harvest.
-pub view Band(layer: Layer, ...rect) {
+// A rectangle in the color of some vinegar. It's picked out while its `harvest` is being followed.
+pub view Band(color: Shade, harvest: Harvest? = none, ...rect) {
   <rect
     class="layer"
-    class.followed={following.harvest == layer.harvest}
-    fill="hsl({layer.color.hue} {layer.color.saturation}% {layer.color.lightness}%)"
+    class.followed={harvest is not none and following.harvest == harvest}
+    fill="hsl({color.hue} {color.saturation}% {color.lightness}%)"
     ...
   />
 }

@@ -36,7 +36,8 @@ pub view Barrel(cask: Cask, now: Harvest) {
       // Each layer is a sheet that slides up and down behind the older ones.
       for layer in @sheets.reversed() {
         <Band
-          layer={layer}
+          color={layer.color}
+          harvest={layer.harvest}
           x="-82"
           width="164"
           height="166"

@@ -3,6 +3,7 @@ import ../game
 import ../playback
 import ../rules/cask { Cask }
 import ../rules/season { Stock }
+import ./band { Band }
 import ./barrel { Barrel, BarrelDefs }
 import ./bottle { BottleDefs }
 import ./cooper { BuyButton, ReplaceButton }
@@ -88,13 +89,7 @@ view AgeKey() {
   <g class="age-key" transform="translate(560 34)">
     <text x="102" y="-8">"Each layer is one harvest"</text>
     for age in 0..=50 {
-      shade = layers.color_of(0, age)
-      <rect
-        x={age * 4}
-        width="4.5"
-        height="8"
-        fill="hsl({shade.hue} {shade.saturation}% {shade.lightness}%)"
-      />
+      <Band color={layers.color_of(0, age)} x={age * 4} width="4.5" height="8"/>
     }
     <text x="-16" y="8">"new"</text>
     <text x="234" y="8">"50 years"</text>

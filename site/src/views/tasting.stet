@@ -50,7 +50,14 @@ view Mixture(parts: List<Layer>, whole: Ml, now: Harvest) {
     <svg viewBox="{oldest} 0 {now - oldest} 100" preserveAspectRatio="none" aria-hidden="true">
       for part in parts {
         height = F64(part.ml) * 100.0 / largest
-        <Band layer={part} x={part.harvest} y={100.0 - height} width="0.85" height={height}/>
+        <Band
+          color={part.color}
+          harvest={part.harvest}
+          x={part.harvest}
+          y={100.0 - height}
+          width="0.85"
+          height={height}
+        />
       }
     </svg>
     <p class="span">
