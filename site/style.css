@@ -57,8 +57,11 @@ body { font-variant-numeric: lining-nums }
   .papers { position: sticky; top: 10px }
 
   /* The market hangs below the paper, and needn't be in view. */
-  .paper-side:has(.market) { --below-paper: calc(10px + 16rem) }
-  .papers > .market { min-height: 16rem }
+  .paper-side:has(.market) {
+    --market-height: 16rem;
+    --below-paper: calc(10px + var(--market-height));
+  }
+  .papers > .market { min-height: var(--market-height) }
 }
 
 /* On a phone the cellar comes first, with the plan directly below it. */

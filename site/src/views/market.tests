@@ -14,3 +14,11 @@ test "the market names the next change of prices, until there is none" with test
   expect games.open_in(1915).is_visible("Prices go to 115% in 1919.")
   expect games.open_careful_game(1984).is_visible("Prices won't change again.")
 }
+
+test "the market is just as tall as the plan's scrolling takes it to be" with test_tabs {
+  tab = games.open_in(each(1901, 1915))
+  tab.resize(1366, 650)
+
+  // This is style.css's --market-height.
+  expect tab.bounding_box(css(".market")).height == 16.0 * 16.0
+}
