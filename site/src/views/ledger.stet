@@ -1,7 +1,6 @@
 // Where every milliliter of each harvest has gone.
 import fields
 import extra/data_table
-import ../following
 import ../game
 import ../rules/calendar { Year }
 import ../rules/season { Stock }
@@ -64,23 +63,4 @@ pub view Ledger() {
     </data_table.Table>
     <data_table.Footer table={@table}/>
   </div>
-}
-
-pub view Follower() {
-  <select
-    aria-label="Follow a harvest"
-    value={following.harvest}
-    on.change={following.follow(value)}
-  >
-    <option value="">
-      if following.harvest is none { "Follow a harvest…" } else { "Stop following" }
-    </option>
-    for account in @accounts key account.year {
-      <option value="{calendar.harvest_of(account.year)}">"Harvest of {account.year}"</option>
-    }
-  </select>
-  if following.harvest is some(harvest) {
-    account = account_of(game.house.stock, harvest)
-    <p class="remainder">"{words.ml(account.held)} of {account.bought.with_commas()} remains"</p>
-  }
 }

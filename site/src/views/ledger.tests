@@ -22,34 +22,6 @@ test "the ledger's newest harvest has lost oak's three percent, and every row ad
   expect figures[0] == figures[2..].sum()
 }
 
-test "a harvest can be followed down the stairs and into the bottles" {
-  tab = games.open_in(1902)
-  tab.set_reduced_motion(true)
-  tab.type("Follow a harvest", "Harvest of 1901")
-  expect tab.is_visible("10,913 ml of 11,250 remains")
-  for casks in 1..=4 {
-    expect (tab.count(css(".barrel .followed")), tab.count(css(".shelf .followed"))) == (casks, 0)
-    tab.click("Work the year")
-  }
-
-  expect (tab.count(css(".shelf .followed")), tab.count(css(".trace"))) == (1, 4)
-}
-
-test "undoing the harvest that is being followed stops following it" {
-  tab = open_tab("/")
-  tab.click("Work the year")
-  tab.type("Follow a harvest", "Harvest of 1901")
-  tab.click("Undo")
-  expect tab.count(css(".remainder")) == 0 and tab.value("Follow a harvest") == ""
-}
-
-test "a harvest that was followed in one game isn't followed in the next" {
-  tab = games.open_in(1902)
-  tab.type("Follow a harvest", "Harvest of 1901")
-  for button in ["New game", "Begin again", "Work the year"] { tab.click(button) }
-  expect tab.value("Follow a harvest") == ""
-}
-
 test "the ledger counts the rack's vinegar as bottled, and gives the bottles sold and racked" {
   tab = games.open_after(games.years_laying_down([20]) + [games.year_selling(1901, 3)])
   tab.click("The ledger")

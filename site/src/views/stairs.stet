@@ -7,8 +7,8 @@ import ./band { Band }
 import ./barrel { Barrel, BarrelDefs }
 import ./bottle { BottleDefs }
 import ./cooper { BuyButton, ReplaceButton }
+import ./follower { Follower }
 import ./layers
-import ./ledger { Follower }
 import ./pours { Pours }
 import ./room { Room }
 import ./sheet { Sheet }
