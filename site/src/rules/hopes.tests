@@ -1,8 +1,8 @@
 import ./grading { Tasting }
 import ./vinegar
 
-// A batch with this score, which has spent `time` in the wood on average.
-fn batch(bottles: Size, score: Tenths, wood: Wood, time: Tenths) -> Sale {
+// A sale of a whole batch with this score, which has spent `time` in the wood on average.
+fn sale(bottles: Size, score: Tenths, wood: Wood, time: Tenths) -> Sale {
   var contents = vinegar.must(0, bottles * 10)
   for _ in 0..time { contents.spend_year_in(wood) }
   contents.mix_in(vinegar.must(1, bottles * 90))
@@ -30,11 +30,11 @@ test "each order is filled by just what it asks for, and by nothing less" {
     (order, year, bottles, score, asked) = row
     wood = asked else :oak
     expect order.year == year
-    expect order.is_filled_by([batch(bottles, score, wood, 20)])
-    expect order.is_filled_by([batch(1, score, wood, 20), batch(bottles - 1, score, wood, 20)])
-    expect not order.is_filled_by([batch(bottles - 1, score, wood, 20)])
-    expect not order.is_filled_by([batch(bottles, score - 1, wood, 20)])
-    expect order.is_filled_by([batch(bottles, score, wood, 19)]) == (asked is none)
+    expect order.is_filled_by([sale(bottles, score, wood, 20)])
+    expect order.is_filled_by([sale(1, score, wood, 20), sale(bottles - 1, score, wood, 20)])
+    expect not order.is_filled_by([sale(bottles - 1, score, wood, 20)])
+    expect not order.is_filled_by([sale(bottles, score - 1, wood, 20)])
+    expect order.is_filled_by([sale(bottles, score, wood, 19)]) == (asked is none)
   }
 }
 

@@ -11,7 +11,7 @@ import ./hopes { Order, Wish }
 import ./house_spec { earned, is_as_promised, is_outcome, is_year_later, unbooked }
 import ./legacy { Legacy }
 import ./rack { Rack, Trade, bay_price }
-import ./rack_spec { bottles_in, drawn_of, racked_of, sold_of }
+import ./rack_spec { drawn_of, racked_of, sold_of, total_racked }
 import ./season { Plan, Stock }
 import ./vinegar { Harvest }
 import ./woods { Wood }
@@ -78,7 +78,7 @@ pub type House {
   claim if @stage is :handing_over {
     @legacies.last() is some(left)
       and left.stock == @stock
-      and left.racked == bottles_in(@rack.lots)
+      and left.racked == total_racked(@rack.lots)
       and left.purse == @purse
   }
   // Each heir is said to have found the oldest cask at the score that the parent is said to have

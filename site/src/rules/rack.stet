@@ -2,7 +2,7 @@
 import ./batches { Batch }
 import ./books { Lire, Sale }
 import ./calendar { Year }
-import ./rack_spec { bottles_in, given_by, given_of, is_traded, racked_of, sold_of }
+import ./rack_spec { given_by, given_of, is_traded, racked_of, sold_of, total_racked }
 import ./season { Bottles, Plan }
 
 // The rack begins as one bay, and more can be added.
@@ -72,7 +72,7 @@ fn Rack.sell(edit self, plan: Plan, year: Year) -> List<Sale> {
       and racked_of(@lots, batch) == racked_of(old @lots, batch) - sold_of(result, batch)
   }
 
-  claim bottles_in(@lots) == bottles_in(old @lots) - (old @lots).sum(lot => given_by(lot, plan))
+  claim total_racked(@lots) == total_racked(old @lots) - (old @lots).sum(lot => given_by(lot, plan))
   claim @room == old @room and every sale in result { sale.year == year }
 
   var kept = List<Lot>(), sales = List<Sale>()

@@ -18,7 +18,7 @@ pub spec fn racked_of(lots: [Lot], batch: Batch) -> Int {
   lots.sum(lot => if lot.batch == batch { lot.bottles } else { 0 })
 }
 
-pub spec fn bottles_in(lots: [Lot]) -> Int { lots.sum(lot => lot.bottles) }
+pub spec fn total_racked(lots: [Lot]) -> Int { lots.sum(lot => lot.bottles) }
 
 // A lot gives the bottles that the plan asks of it, or else all that it has.
 pub spec fn given_by(lot: Lot, plan: Plan) -> Int {
@@ -45,7 +45,7 @@ pub spec fn is_traded(
   trade: Trade,
   after: Rack,
 ) -> Bool {
-  free = before.room - bottles_in(before.lots) + before.lots.sum(lot => given_by(lot, plan))
+  free = before.room - total_racked(before.lots) + before.lots.sum(lot => given_by(lot, plan))
   after.room == before.room
     and trade.laid_down == min(min(plan.lay_down, from_oldest), free)
     and every batch: Batch {

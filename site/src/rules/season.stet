@@ -51,7 +51,8 @@ pub fn Plan.selling(take self, lot: Year, bottles: Bottles) -> Plan {
   self
 }
 
-pub fn bottles_in(cask: Cask) -> Bottles { cask.spare() / bottle_ml }
+// The whole bottles that are above the cask's tap.
+pub fn spare_bottles(cask: Cask) -> Bottles { cask.spare() / bottle_ml }
 
 // The cellar, and the rating of each harvest so far, which is all that a year's work changes.
 pub data Stock { cellar: Cellar, stars: List<Stars> }
@@ -70,7 +71,7 @@ pub fn Stock.taste(self, at: Size) -> Tasting { grading.taste(@cellar.casks[at].
 pub fn Stock.taste_oldest(self) -> Tasting { @taste(@cellar.foot()) }
 
 pub fn Stock.oldest_draw(self, plan: Plan) -> Bottles {
-  min(plan.bottles, bottles_in(@cellar.casks[@cellar.foot()]))
+  min(plan.bottles, spare_bottles(@cellar.casks[@cellar.foot()]))
 }
 
 // A plan that asks for more than a cask can spare gets the whole bottles that it can.
@@ -86,7 +87,7 @@ pub fn Stock.chores(self, plan: Plan) -> List<Chore> {
     invariant are_bottlings(chores, @cellar.casks, plan, chores.size)
     invariant chores.size == taps[..done].count(it => bottled_from(@cellar.casks, plan, it.at) > 0)
 
-    bottles = min(tap.bottles, bottles_in(@cellar.casks[tap.at]))
+    bottles = min(tap.bottles, spare_bottles(@cellar.casks[tap.at]))
     if bottles > 0 { chores.push(:bottle(tap.at, bottles * bottle_ml)) }
   }
 

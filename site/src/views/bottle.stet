@@ -26,7 +26,14 @@ pub view Bottle(contents: Vinegar, now: Harvest, seal: Seal) {
     <path class="glass" d={outline}/>
     for layer in layers.layers_of(contents, now).reversed() {
       height = layer.level * depth
-      <Band color={layer.color} harvest={layer.harvest} x="-23" y={-base - height} width="46" height={height}/>
+      <Band
+        color={layer.color}
+        harvest={layer.harvest}
+        x="-23"
+        y={-base - height}
+        width="46"
+        height={height}
+      />
     }
     <path d={outline} fill="url(#bottle-shine)"/>
     <path class="wax" d="M-10-139q0-4 4-4h12q4 0 4 4v15q-3 4-5 0q-2 10-5 1q-5 4-10-1z"/>
@@ -36,6 +43,10 @@ pub view Bottle(contents: Vinegar, now: Harvest, seal: Seal) {
 // One of a batch's bottles, as a picture on a button. The button's own style sheet gives its size.
 pub view SmallBottle(batch: Batch) {
   <svg viewBox="-30 -146 60 147" aria-hidden="true">
-    <Bottle contents={batch.contents} now={calendar.harvest_of(batch.year)} seal={batch.tasting.seal()}/>
+    <Bottle
+      contents={batch.contents}
+      now={calendar.harvest_of(batch.year)}
+      seal={batch.tasting.seal()}
+    />
   </svg>
 }

@@ -4,7 +4,7 @@ import ../rules/books
 import ../rules/cask { ml_per_liter }
 import ../rules/grapes { Vineyard }
 import ../rules/lull
-import ../rules/season { Plan, Tap, bottles_in, to_the_brim }
+import ../rules/season { Plan, Tap, spare_bottles, to_the_brim }
 import ./choice { Choice }
 import ./reckoning { Reckoning }
 import ./routine_slider { Routine, RoutineSlider }
@@ -31,7 +31,7 @@ view Draw() {
   live draw = Routine {
     asked: game.plan.bottles,
     given: game.house.stock.oldest_draw(game.plan),
-    available: bottles_in(@cellar.casks[@cellar.foot()]),
+    available: spare_bottles(@cellar.casks[@cellar.foot()]),
     last_year: game.house.habit.bottles,
   }
 
@@ -66,7 +66,7 @@ view YoungerCask() {
     }
   </select>
   if game.plan.tap is some(tap) and tap.at < @stock.cellar.foot() {
-    most = bottles_in(@stock.cellar.casks[tap.at])
+    most = spare_bottles(@stock.cellar.casks[tap.at])
     bottles = min(tap.bottles, most)
     <Slider
       label="Bottles from that cask, this year only"

@@ -24,7 +24,7 @@ pub view Pours(stock: Stock, pours: List<Pour>, current: Size?, places: List<Ste
         match pour.chore {
           :bottle(at, _) => if at == places.size - 1 {
             <Stream from={bung(places[at], 1.0)} to={bottle_mouth} volume={volume}/>
-            <Batch contents={pour.moved} stock={stock}/>
+            <DrawnBottle contents={pour.moved} stock={stock}/>
           } else {
             <text class="tapped" x={places[at].x} y={places[at].center_y()}>
               "−{words.liters(volume)}"
@@ -70,7 +70,8 @@ view Stream(from: Point, to: Point, volume: Ml, lift: F64 = 44.0) {
   </text>
 }
 
-view Batch(contents: Vinegar, stock: Stock) {
+// One bottle stands for all that are drawn from the oldest cask.
+view DrawnBottle(contents: Vinegar, stock: Stock) {
   seal = grading.taste(contents, stock.stars).seal()
 
   <g class="batch" transform="translate({bottle_mouth.x} 440)">
