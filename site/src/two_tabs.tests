@@ -2,8 +2,9 @@
 import json
 import test_tabs { css, open_tab }
 import ./rules/house { Move }
+import ./rules/houses { first_seed }
 import ./rules/players
-import ./rules/saved { Saved, first_seed }
+import ./rules/saved { Saved }
 import ./rules/season { Plan }
 import ./views/controls { changes, choose_replacement, draw }
 import ./views/games

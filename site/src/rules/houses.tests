@@ -1,7 +1,7 @@
 // The houses and plans that the tests of the rules start from.
 import ./calendar { Year }
 import ./house { House }
-import ./saved { first_seed }
+import ./saved { Saved }
 import ./season { Bottles, Plan }
 
 pub const usual = season.founders_plan
@@ -9,7 +9,9 @@ pub const usual = season.founders_plan
 // Any year in which a keeper can be at work.
 pub type StartYear = Int where 1901 <= it <= 2000
 
-// A new house in the first game's weather, which opens with a fair year, a fine one and hail.
+// The first game's weather, which opens with a fair year, a fine one and hail.
+pub const first_seed = Saved {}.seed
+
 pub fn first_house() -> House { House(first_seed) }
 
 // The founder's plan has been followed every year.

@@ -1,6 +1,5 @@
-import ./houses { after, first_house, usual }
+import ./houses { after, first_house, first_seed, usual }
 import ./players
-import ./saved { first_seed }
 import ./season { Bottles, Tap }
 
 fn plan_of(bottles: Bottles, lay_down: Bottles) -> Plan { Plan { ..usual, bottles, lay_down } }

@@ -1,7 +1,6 @@
 import ./house { House }
-import ./houses { StartYear, after, first_house, laying, usual }
+import ./houses { StartYear, after, first_house, first_seed, laying, usual }
 import ./players
-import ./saved { first_seed }
 import ./season { Bottles, Plan, Tap }
 
 fn lots_in(house: House) -> List<(Int, Int)> {

@@ -3,7 +3,7 @@ import json { Json }
 import ./house { House, Move }
 
 // Everyone's first century has this weather, which opens with a fair year, a fine one and hail.
-pub const first_seed = 4
+const first_seed = 4
 
 pub data Saved { seed: Int = first_seed, moves: List<Move> = [] }
 pub Saved is Json

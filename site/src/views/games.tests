@@ -6,9 +6,9 @@ import ../rules/calendar { Year }
 import ../rules/cask
 import ../rules/grapes { Vineyard }
 import ../rules/house { Move }
-import ../rules/houses { laying, usual }
+import ../rules/houses { first_seed, laying, usual }
 import ../rules/players
-import ../rules/saved { Saved, first_seed }
+import ../rules/saved { Saved }
 import ../rules/season { Bottles, Plan, Tap }
 
 pub fn open_save(text: Str) -> BrowserTab {
