@@ -1,6 +1,6 @@
 import test_tabs { BoundingBox, css, open_tab }
 import ./rules/players
-import ./views/controls { draw, from_lot, must, tap_the_oak }
+import ./views/controls { draw, from_lot, lay_down, must, tap_the_oak }
 import ./views/games
 
 with test_tabs
@@ -14,6 +14,25 @@ test "the founder's note stays until the first year is worked, and the rules are
   expect tab.is_visible("The grade") and tab.has_text(css(".rules"), "replace any cask")
   tab.click("Close")
   expect not tab.is_visible("The grade")
+}
+
+test "the first years go as README.md shows them" {
+  tab = open_tab("/")
+  expect tab.texts(css(".year, .purse, .total dd")) == ["1901", "₤600", "₤952"]
+  expect tab.value(draw) == "45" and tab.has_text(css(".outlook"), "scores 54.6 in 1941")
+  tab.type(draw, "100")
+  expect tab.has_text(css(".outlook"), "scores 39.2 in 1941")
+  tab.type(draw, "45")
+
+  tab.type(lay_down, "20")
+  tab.click("Work the year")
+  expect tab.texts(css(".year, .purse")) == ["1902", "₤552"] and tab.count(css(".racked")) == 20
+  tab.click("Work the year")
+  expect tab.texts(css(".year, .hope.open strong")) == ["1903", "The Two Mules inn"]
+
+  tab.type(lay_down, "0")
+  for button in ["Add 25 from the rack", "Work the year"] { tab.click(button) }
+  expect tab.texts(css(".purse, .laurels")) == ["₤1,800", "1 of 25"]
 }
 
 const unfinished_game: Str = embed "rules/saves/unfinished.json"
