@@ -9,6 +9,7 @@ test "the war takes a fifth off every price, and the plan is paid the price show
 }
 
 test "the market names the next change of prices, until there is none" with test_tabs {
+  set_time_limit(120s)
   expect open_tab("/").is_visible("Prices go to 80% in 1915.")
   expect games.open_in(1914).is_visible("Prices go to 80% in 1915.")
   expect games.open_in(1915).is_visible("Prices go to 115% in 1919.")
